@@ -1,0 +1,17 @@
+# Notes
+
+## Open questions
+- SPEC.md calls the page format invented, and doesn't give it. FORMAT.md is the one that this program reads. It looks like HTML but isn't: is that close enough to what the owner had in mind?
+- Is "per section" each kind of section, or each single one? The report has a row for each kind, so two scripts share a row.
+- What should happen to a page that's malformed, or nested deeper than the stack? It's refused, since a guess at where a string or a statement ends could change the page.
+
+## Rules that must always hold
+1. My shrunk page reads as exactly the same tokens and statement endings as the one I wrote, apart from comments.
+2. My strings and my preformatted text, text art included, stay byte for byte.
+3. My page never gets larger.
+4. However long my page is, shrinking it takes the same memory.
+5. The savings that I'm shown are the real ones.
+6. A page with a mistake in it is refused, and never costs me a file that I already have.
+
+## Other rules
+- Shrinking a page that's already shrunk changes nothing.

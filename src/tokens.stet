@@ -6,6 +6,15 @@ pub type Section = markup | style | script | pre
 // Which lexer table is in use. Markup has one for its text, and one for the inside of a tag.
 pub type Mode = text | tag(opens: Section) | style | script | pre
 
+pub fn Mode.section(self) -> Section {
+  match self {
+    :text | :tag(_) => :markup
+    :style => :style
+    :script => :script
+    :pre => :pre
+  }
+}
+
 // The kinds of token, told apart only as far as gaps and nesting depend on them.
 // - ends_statement: in a script, a line break after it can end a statement.
 // - starts_term, ends_term: in a style, a gap between two terms reads as a space.

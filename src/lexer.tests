@@ -1,0 +1,55 @@
+table sign(role: Role) -> Str {
+  :start        => "^"
+  :extend       => "-"
+  :hold         => "?"
+  :open_comment => "#"
+  :blank        => " "
+  :line_break   => "n"
+  :refuse       => "!"
+}
+
+// Returns a sign for the role of each byte.
+fn roles(page: [u8]) -> Text {
+  var state = first_state, signs = ""
+  for byte in page {
+    signs.add(sign(move(state, byte).role))
+    state = move(state, byte).next
+  }
+
+  signs
+}
+
+fn facts_after(page: [u8]) -> Facts {
+  var state = first_state
+  for byte in page { state = move(state, byte).next }
+  facts(state)
+}
+
+test "markup is cut into tokens and gaps" {
+  expect roles("I <3 you\n") == "^ ?^ ^--n"
+  expect roles(`<a b="> \">x</a>`) == "?- ^^^----^^?--^"
+  expect roles("a<!--> - -- --->b") == "^?#             ^"
+}
+
+test "only a section's whole name switches tables" {
+  expect facts_after(each("<pre>", "<PRE>", "<pre class='art' >")).mode == :pre
+  expect facts_after("<style>").mode == :style
+  expect facts_after("<script>").mode == :script
+  expect facts_after(each("<p>", "<press>", "<a pre>", "</pre>", "< pre>", "<scyle>")).mode == :text
+}
+
+test "only its whole closing tag ends preformatted text" {
+  expect roles("<pre> <!-- </pre> ") == "?---^^----------^ "
+  expect facts_after(each("<pre></pre>", "<pre><</PRE>", "<pre></pre</pre>")).mode == :text
+  expect facts_after(each("<pre></press>", "<pre></pre >", "<pre>>")).mode == :pre
+}
+
+test "mistakes in markup are named" {
+  expect facts_after(each("", "a <", "<b>")).problem is none
+  expect facts_after("<!doctype html>").problem == :bad_comment
+  expect facts_after("</3").problem == :bad_closing_tag
+  expect facts_after(each("<b", "<b <pre>")).problem == :unclosed_tag
+  expect facts_after(each("<a b='", "<a b='\n'>")).problem == :unclosed_string
+  expect facts_after("<!--->").problem == :unclosed_comment
+  expect facts_after("<pre>").problem == :unclosed_section
+}

@@ -47,11 +47,11 @@ fn follow(state: grammar.State, byte: u8) -> (Role, grammar.State) {
     return (:refuse, grammar.State { mode: :text, place: :refused(problem) })
   }
 
-  role: Role = if next.place is :undecided(_) {
+  role: Role = if next.place is :undecided {
     :hold
   } else if next.token() is not none {
     if extends { :extend } else { :start }
-  } else if extends and state.place is :undecided(_) {
+  } else if extends and state.place is :undecided {
     :open_comment
   } else {
     if grammar.is_line_break(byte) { :line_break } else { :blank }

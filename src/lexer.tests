@@ -53,3 +53,30 @@ test "mistakes in markup are named" {
   expect facts_after("<!--->").problem == :unclosed_comment
   expect facts_after("<pre>").problem == :unclosed_section
 }
+
+fn roles_in(tag: Str, code: Str) -> Text { roles(tag + code)[tag.size..] }
+
+test "the same bytes are different tokens in a style and in a script" {
+  expect roles_in("<style>", "a-b.c //d") == "^---- ??^"
+  expect roles_in("<script>", "a-b.c //d") == "^^^^^ ?# "
+}
+
+test "a script's operators and numbers are as long as they can be" {
+  expect roles_in("<script>", "a+++b====c") == "^^-^^^--^^"
+  expect roles_in("<script>", "1.5e3/=x1.y") == "^----?-^-^^"
+}
+
+test "strings and comments hide each other, and the closing tag" {
+  tag = each("<style>", "<script>")
+  expect roles_in(tag, `"/*\"</"a`) == "^-------^"
+  expect roles_in(tag, "/*/'</\n**/a") == "?#    n   ^"
+  expect roles_in(tag, "'\\\r\n'a") == "^----^"
+}
+
+test "mistakes in styles and scripts are named" {
+  expect facts_after(each("<style></Style>", "<script>`\n`</script>")).problem is none
+  expect facts_after(each("<style></script>", "<script>a</b")).problem == :wrong_closing_tag
+  expect facts_after(each("<script>'\n'", "<style>'\\")).problem == :unclosed_string
+  expect facts_after("<style>/*</style>").problem == :unclosed_comment
+  expect facts_after("<script>//</script>").problem == :unclosed_section
+}

@@ -4,7 +4,7 @@ part of grammar
 const in_plain_tag = State { mode: :tag(:markup), place: :word(:tag_start) }
 
 table first_in_text(byte: u8) -> Place {
-  '<'  => :undecided('<')
+  '<'  => :undecided
   else => :word(:word)
 }
 
@@ -67,5 +67,5 @@ fn match_closing_tag(mode: Mode, matched: Int, byte: u8) -> Int? {
     return if byte == '>' { none } else { matched + 1 }
   }
 
-  Int(byte == '<')
+  if mode is :pre { Int(byte == '<') } else { fail Problem.wrong_closing_tag }
 }

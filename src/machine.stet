@@ -1,0 +1,107 @@
+// Copies a page's tokens, and keeps one byte of each gap that's needed.
+must only panic explicitly
+
+import ./gaps { Gap }
+import ./lexer
+import ./nesting { Nesting }
+import ./output { Output }
+import ./tokens { Problem, Section }
+
+// All that has to be remembered of the page so far.
+pub type Machine {
+  state: lexer.State,
+  previous: lexer.State,  // the state at the last byte of the last token that was written
+  gap: Gap,               // what has been skipped since that token
+  held: u8?,              // a `/` or a `<` that may turn out to open a comment
+  nesting: Nesting,
+}
+
+// `at` is the offset in the input of the byte at which the problem showed.
+pub data Stopped { problem: Problem, at: Size }
+
+pub fn Machine.new() -> Machine {
+  Machine {
+    state: lexer.first_state,
+    previous: lexer.first_state,
+    gap: :empty,
+    held: none,
+    nesting: Nesting(),
+  }
+}
+
+pub fn Machine.section(self) -> Section { lexer.facts(@state).mode.section() }
+
+// How many of the bytes that were read may still have to be written.
+pub fn Machine.pending(self) -> Int { Int(@gap is not :empty) + Int(@held is not none) }
+
+// Reads to the end of the input or of the current section, and returns how many bytes that was.
+pub fn Machine.run(edit self, input: [u8], edit out: Output) -> Size fails Stopped {
+  require @pending() + input.size <= out.room()
+  claim if succeeds { result <= input.size and (result > 0 or input.is_empty()) }
+
+  // Each byte that's written stands for one that was read.
+  claim if succeeds {
+    out.size + @pending() <= old out.size + old @pending() + result
+  }
+
+  claim never allocates
+
+  section = @section()
+  for at, byte in input {
+    @step(byte, edit out) catch problem { fail Stopped { problem, at } }
+    if byte == '>' and @section() != section { return at + 1 }
+  }
+
+  input.size
+}
+
+// Ends the page. A gap at its end is dropped.
+pub fn Machine.finish(edit self, edit out: Output) fails Problem {
+  require @pending() <= out.room()
+  claim out.size <= old out.size + old @pending()
+  claim never allocates
+
+  if lexer.facts(@state).problem is some(problem) { fail problem }
+  if @held.take() is some(first) { @start_token(first, @state, edit out) }
+}
+
+inline fn Machine.step(edit self, byte: u8, edit out: Output) fails Problem {
+  move = lexer.move(@state, byte)
+  if @held.take() is some(first) and move.role is not :open_comment {
+    // The second byte can change the token's kind, as when `<` becomes `<b`.
+    @start_token(first, if move.role is :extend { move.next } else { @state }, edit out)
+  }
+
+  match move.role {
+    :extend => {
+      out.push(byte)
+      @previous = move.next
+    }
+    :start => @start_token(byte, move.next, edit out)
+    :hold => @held = byte
+    :blank | :open_comment => if @gap is :empty { @gap = :space }
+    :line_break => @gap = :line_break
+    :refuse => fail lexer.facts(move.next).problem else panic("a refusal has a problem")
+  }
+
+  @state = move.next
+}
+
+// Writes a token's first byte, after whatever has to stay of the gap before it.
+inline fn Machine.start_token(edit self, first: u8, state: lexer.State, edit out: Output)
+    fails Problem {
+  token = lexer.facts(state).token
+  if @gap is not :empty {
+    before = lexer.facts(@previous)
+    would_join = lexer.move(@previous, first).role is not :start | :hold
+    if would_join
+        or @gap.meaning(before.mode, before.token, token, @nesting.innermost()) is not :nothing {
+      out.push(if @gap is :line_break { '\n' } else { ' ' })
+    }
+  }
+
+  out.push(first)
+  @gap = :empty
+  @previous = state
+  @nesting.follow(token)
+}

@@ -1,0 +1,40 @@
+// The bytes that each kind of section had before and after, and the report that shows them.
+import unicode
+import ./tokens { Section }
+
+pub type Tally { pub readonly before: Size = 0, pub readonly after: Size = 0 }
+
+pub type Savings { tallies: [Tally; 4] }
+
+pub fn Savings.new() -> Savings { Savings { tallies: [Tally {}; 4] } }
+
+pub fn Savings.add(edit self, section: Section, before: Size, after: Size) {
+  edit tally = @tallies[Int(section)]
+  tally.before += before
+  tally.after += after
+}
+
+pub fn Savings.of(self, section: Section) -> Tally { @tallies[Int(section)] }
+
+pub fn Savings.total(self) -> Tally {
+  var total = Tally {}
+  for tally in @tallies {
+    total.before += tally.before
+    total.after += tally.after
+  }
+
+  total
+}
+
+pub fn Savings.report(self) -> Text {
+  var rows: List<List<Text>> = [["section", "before", "after", "saved"]]
+  for section in Section.all { rows.push(@of(section).row(section.name)) }
+  rows.push(@total().row("total"))
+  unicode.format_table(rows, [:left, :right, :right, :right, :right])
+}
+
+fn Tally.row(self, title: Str) -> List<Text> {
+  saved = @before - @after
+  percent = if @before == 0 { "-" } else { "{saved * 100 / @before}%" }
+  [title, @before.with_commas(), @after.with_commas(), saved.with_commas(), percent]
+}

@@ -1,3 +1,5 @@
+import sim
+import ./model
 import ./tokens { Section }
 
 data Shrunk { page: List<u8>, savings: Savings }
@@ -39,4 +41,100 @@ test "a mistake has its line, whichever piece it's in" {
   }
 
   expect shrink("a\n<pre>\n", size) fails Mistake { problem: :unclosed_section, line: none }
+}
+
+// Expects all of the rules to hold of a page, as the model reads it.
+fn check_rules(page: [u8], piece_size: Size = max_piece_size) {
+  items = model.read(page) else {
+    expect shrink(page, piece_size) fails Mistake { .. }
+    return
+  }
+
+  Shrunk { page: shrunk, savings } = shrink(page, piece_size)
+  expect model.read(shrunk) == items
+  expect shrunk.size <= page.size
+  expect savings.total().before == page.size and savings.total().after == shrunk.size
+  expect Section.all.all(section => savings.of(section).after <= savings.of(section).before)
+  expect shrink(shrunk).page == shrunk
+
+  // Nothing is left between two tokens but a single blank that the page can't do without.
+  var at = 0
+  for item in items {
+    :token(token) = item else continue
+    if not shrunk[at..].starts_with(token) {
+      expect shrunk[at] is ' ' | '\n'
+      expect model.read(concat([shrunk[..at], shrunk[at + 1..]])) != items
+      at += 1
+    }
+
+    at += token.size
+  }
+
+  expect at == shrunk.size
+}
+
+test "the rules hold of the sample" { check_rules(sample) }
+
+test "the rules hold of a damaged sample" (position: u16, new_byte: u8?) {
+  var page = copy sample
+  at = Int(position) % page.size
+  if new_byte is some(byte) { page[at] = byte } else { page.truncate(at) }
+  check_rules(page)
+}
+
+// Each lexer table, with what goes around some input for it, and the fragments that it cares about.
+table Setting | opening: Str | closing: Str    | fragments: Str {
+  text        | ""           | ""              | `a é < 3 > / ! - ' <b> </b> <p> <!----> <!--- --> <pre></pre>`
+  tag         | "<a"         | ">"             | `a é = / "" '>' "\" /**/ pre`
+  pre_tag     | "<pre"       | "> a  b </pre>" | `s = / ''`
+  style       | "<style>"    | "</style>"      | `a .b @c : ; , + - * / < ! "" '\'' () [] {} /**/ //`
+  script      | "<script>"   | "</script>"     | `a é 1 . + - * / = ! < > & | ; "" '\'' () {} /**/ //`
+  pre         | "<pre>"      | "</pre>"        | `a < </ </pre </PRE > ' <!-- /*`
+}
+
+test "the rules hold of every pair of fragments, with every kind of gap" {
+  setting = each(Setting.all)
+  gap = each("", " ", "\n")
+  for first in setting.fragments.words() {
+    for second in setting.fragments.words() {
+      check_rules("{setting.opening}{first}{gap}{second}{gap}{setting.closing}")
+    }
+  }
+}
+
+test "the rules hold of every byte in every table" {
+  setting = each(Setting.all)
+  for number in 0..256 {
+    byte = u8(number)
+    check_rules(concat([setting.opening, ['a', ' ', byte, ' ', byte, '\n', '='], setting.closing]))
+  }
+}
+
+fn any_content(setting: Setting, depth: Int) -> Text {
+  var content = ""
+  for _ in 0..Sim.below(7) {
+    content.add(sim.one_of(["", "", " ", " \t", "\n", " \r\n ", "\r", "/*\n*/"]))
+    if depth > 0 and Sim.below(4) == 0 {
+      (open, close) = sim.one_of([("(", ")"), ("[", "]"), (`{`, `}`), (` @m {`, `}`), ("`", "`")])
+      content.add("{open}{any_content(setting, depth - 1)}{sim.one_of(["", " ", "\n"])}{close}")
+    } else {
+      content.add(sim.one_of(setting.fragments.words().list()))
+    }
+  }
+
+  content
+}
+
+test "the rules hold of generated pages" (first: Setting, second: Setting, piece_size: u8) {
+  for _ in 0..10 {
+    parts =
+      [first, second].map(setting => "{setting.opening}{any_content(setting, 2)}{setting.closing}")
+    check_rules(parts.join(sim.one_of(["", " ", "\n"])), Int(piece_size) + 1)
+  }
+}
+
+test "the rules hold at the limit of nesting" {
+  depth = each(255, 256, 257)
+  check_rules("<script>" + "( ".repeat(depth) + ")\n".repeat(depth) + "</script>")
+  check_rules("<style>" + `@a { `.repeat(depth) + `} `.repeat(depth) + "</style>")
 }

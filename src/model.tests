@@ -1,0 +1,193 @@
+// A plain reader of whole pages, written from FORMAT.md. It shares no code with the program.
+
+pub type Item = token(List<u8>) | space | statement_end
+
+type Malformed {}
+
+type Reader {
+  rest: [u8],
+  items: List<Item> = [],
+  last: [u8] = "",  // the last token
+  gap: [u8] = "",   // the gap after it
+}
+
+// Returns none if the page has a mistake.
+pub fn read(page: [u8]) -> List<Item>? {
+  var reader = Reader { rest: page }
+  reader.markup() catch _ { return none }
+  reader.items
+}
+
+const blanks = " \t\r\n"
+
+fn has_line_break(gap: [u8]) -> Bool { gap.has('\n') or gap.has('\r') }
+
+fn Reader.sees(self, text: [u8]) -> Bool { @rest.first_items(text.size).equals_no_case_ascii(text) }
+
+fn Reader.size_until(self, from: Int, stops: Str) -> Int {
+  var size = from
+  while size < @rest.size and not blanks.has(@rest[size]) and not stops.has(@rest[size]) {
+    size += 1
+  }
+
+  size
+}
+
+fn Reader.size_through(self, from: Int, end: Str) -> Int {
+  from + (@rest[from..].find_bytes(end) else fail Malformed {}) + end.size
+}
+
+fn Reader.string_size(self, has_escapes: Bool) -> Int {
+  quote = @rest[0]
+  var size = 1
+  while @rest.get(size) is some(byte) and (quote == '`' or not has_line_break([byte])) {
+    size += 1
+    if byte == quote { return size }
+    if has_escapes and byte == '\\' {
+      size += if @rest[size..].starts_with("\r\n") { 2 } else { 1 }
+    }
+  }
+
+  fail Malformed {}
+}
+
+fn Reader.token(edit self, size: Int) {
+  @last = @rest[..size]
+  @items.push(:token(copy @last))
+  @rest = @rest[size..]
+}
+
+// Returns false at the end of the page.
+fn Reader.skip_gap(edit self, section: Str) -> Bool {
+  start = @rest
+  while not @rest.is_empty() {
+    size = match section {
+      _ if blanks.has(@rest[0]) => 1
+      "markup" if @sees("<!--") => @size_through(4, "-->")
+      "style" | "script" if @sees("/*") => @size_through(2, "*/")
+      "script" if @sees("//") => @rest.find_where(byte => has_line_break([byte])) else @rest.size
+      else => break
+    }
+
+    @rest = @rest[size..]
+  }
+
+  @gap = start[..start.size - @rest.size]
+  not @rest.is_empty()
+}
+
+fn Reader.markup(edit self) {
+  var is_after_tag = false
+  while @skip_gap("markup") {
+    name_at = if @sees("</") { 2 } else { 1 }
+    is_tag = @sees("<") and @rest.get(name_at) is some(first) and first.is_letter()
+    if @sees("<!") or (@sees("</") and not is_tag) { fail Malformed {} }
+    is_layout = is_after_tag and is_tag and has_line_break(@gap)
+    if not (@gap.is_empty() or @items.is_empty() or is_layout) { @items.push(:space) }
+    if is_tag {
+      @tag()
+    } else {
+      @token(if @sees("<") { 1 } else { @size_until(0, "<") })
+    }
+
+    is_after_tag = is_tag
+  }
+}
+
+// Reads a tag, and the whole section if it opens one.
+fn Reader.tag(edit self) {
+  stops = `"'=<>`
+  @token(@size_until(1, stops))
+  name = @last[1..].lower_ascii().utf8_lossy()
+  while @last != ">" {
+    if not @skip_gap("tag") or @sees("<") { fail Malformed {} }
+    @token(if @rest[0] is '"' | '\'' { @string_size(false) } else { max(@size_until(0, stops), 1) })
+  }
+
+  match name {
+    "pre" => @token(@rest.lower_ascii().find_bytes("</pre>") else fail Malformed {})
+    "style" => @style()
+    "script" => @script()
+    else => return
+  }
+
+  if not @sees("</{name}>") { fail Malformed {} }
+  @token(name.size + 3)
+}
+
+const style_marks = `()[]{}:;,+>~/!=<`
+
+// In `open`, @ stands for an at-rule, g for a group, and d for declarations.
+fn Reader.style(edit self) {
+  var open = List<u8>(), is_after_term = false
+  while @skip_gap("style") and not @sees("</") {
+    first = @rest[0]
+    inner = open.last() else 'g'
+    is_term = not style_marks.has(first) or (first == '+' and inner != 'g')
+    is_before_term = is_term or first is '(' | '[' or (first == ':' and inner != 'd')
+    if is_after_term and is_before_term and not @gap.is_empty() { @items.push(:space) }
+    is_after_term = is_term or first is ')' | ']'
+    word_size = @size_until(0, style_marks + `"'`)
+    @token(if first is '"' | '\'' { @string_size(true) } else { max(word_size, 1) })
+    match (first, inner) {
+      ('(' | '[', _) | ('@', 'g') => open.push(first)
+      ('{', 'g') => open.push('d')
+      ('{', '@') => open[open.size - 1] = 'g'
+      (')', '(') | (']', '[') | ('}', 'g' | 'd') | (';', '@') => _ = open.pop()
+        else fail Malformed {}
+      ('{' | ')' | ']' | '}', _) => fail Malformed {}
+      else => {}
+    }
+
+    if open.size > 256 { fail Malformed {} }
+  }
+
+  if not open.is_empty() { fail Malformed {} }
+}
+
+const script_operators = "=== !== ++ -- += -= *= /= %= == != <= >= << >> && || =>"
+
+fn is_script_word(byte: u8) -> Bool {
+  byte.is_letter() or byte.is_digit() or byte is '_' | '$' or byte > 127
+}
+
+fn Reader.script_token_size(self) -> Int {
+  first = @rest[0]
+  if first is '"' | '\'' | '`' { return @string_size(true) }
+  if not is_script_word(first) {
+    return script_operators.words().first_where(each => @sees(each))?.size else 1
+  }
+
+  @rest.find_where(byte => not (is_script_word(byte) or (byte == '.' and first.is_digit())))
+    else @rest.size
+}
+
+fn Reader.script(edit self) {
+  var open = List<u8>(), can_end = false
+  while @skip_gap("script") {
+    if can_end and has_line_break(@gap) and (open.last() else '{') == '{' {
+      @items.push(:statement_end)
+    }
+
+    if @sees("</") { break }
+    first = @rest[0]
+    @token(@script_token_size())
+    can_end = is_script_word(first) or "\"'`)]}".has(first) or @last == "++" or @last == "--"
+    if first is '(' | '[' | '{' { open.push(first) }
+    if `)]}`.bytes.find(first) is some(kind) and open.pop() != `([{`[kind] { fail Malformed {} }
+    if open.size > 256 { fail Malformed {} }
+  }
+
+  if not open.is_empty() { fail Malformed {} }
+}
+
+test "the model reads a page as FORMAT.md says" {
+  items = read("a  <script>b++ // c\n(\n)</script>") else panic("the page is well formed")
+  shown = items.map(item => match item {
+    :token(bytes) => bytes.utf8_lossy()
+    :space => "SPACE"
+    :statement_end => "END"
+  })
+
+  expect shown.join(" ") == "a SPACE <script > b ++ END ( ) </script>"
+}

@@ -1,0 +1,30 @@
+#!/bin/sh
+# Streams pages through the built program that are far larger than its buffers.
+set -eu
+
+size=50000000
+
+# Prints `size` copies of a byte.
+run_of() { head -c $size /dev/zero | tr '\0' "$1"; }
+
+# Prints a million copies of a line.
+lines_of() { awk -v line="$1" 'BEGIN { for (i = 0; i < 1000000; i++) print line }'; }
+
+page() {
+  printf '<!--'; run_of -; printf '%s' '--><pre>'; run_of ' '; printf '</pre>'; run_of '\n'
+  printf '<script> "'; run_of /; printf '" ;'
+  lines_of '  if ( a  + + b ) { c [ 1 ] ++ }  // d'
+  printf '</script>\n'
+  lines_of '<style> a  b { c : d } </style>'
+}
+
+expected() {
+  printf '<pre>'; run_of ' '; printf '</pre><script>"'; run_of /; printf '";'
+  lines_of 'if(a+ +b){c[1]++}'
+  printf '</script>'
+  lines_of '<style>a b{c:d}</style>' | tr -d '\n'
+}
+
+page | "$PROGRAM" 2> report | cksum > actual
+expected | cksum | diff - actual
+grep -Eq '^total +271,000,039 +141,000,031 ' report || { cat report; exit 1; }

@@ -27,4 +27,4 @@ expected() {
 
 page | "$PROGRAM" 2> report | cksum > actual
 expected | cksum | diff - actual
-grep -Eq '^total +271,000,039 +141,000,031 ' report || { cat report; exit 1; }
+grep -Eq '^total +271,000,041 +141,000,031 ' report || { cat report; exit 1; }

@@ -23,7 +23,6 @@ pub type Place =
   | tag_slash
   | tag_name(Section, matched: Int)  // so far, the start of this section's name
   | closing_tag(matched: Int)        // so far, the start of the current section's closing tag
-  | refused(Problem)
 
 pub const first_state = State { mode: :text, place: :whole(:nothing) }
 
@@ -50,7 +49,6 @@ pub fn State.extended(self, byte: u8) -> State? fails Problem {
     :tag_slash => if byte.is_letter() { in_plain_tag } else { fail Problem.bad_closing_tag }
     :tag_name(section, matched) => in_tag_name(section.name.bytes[..matched], byte)
     :closing_tag(matched) => @at(:closing_tag(try match_closing_tag(@mode, matched, byte)))
-    :refused(problem) => fail problem
   }
 }
 
@@ -84,7 +82,7 @@ fn in_string(mode: Mode, quote: u8, byte: u8) -> Place {
 // Returns the kind of the current token if it were to end here, or none in a gap.
 pub fn State.token(self) -> Token? {
   match @place {
-    :blank | :markup_comment(_) | :code_comment(_) | :refused(_) => none
+    :blank | :markup_comment(_) | :code_comment(_) => none
     :whole(token) | :word(token) => token
     :undecided => if @mode is :text { :word } else { :operator }
     :number => :word
@@ -97,7 +95,6 @@ pub fn State.token(self) -> Token? {
 // Returns what's wrong with a page that stops here.
 pub fn State.problem(self) -> Problem? {
   match (@place, @mode) {
-    (:refused(problem), _) => problem
     (:markup_comment(_) | :code_comment(:block | :star), _) => :unclosed_comment
     (:string(_) | :escape(_) | :escaped_cr(_), _) => :unclosed_string
     (_, :style | :script | :pre) => :unclosed_section

@@ -22,7 +22,7 @@ pub type Role =
   | open_comment  // shows that the held byte began a comment
   | blank         // a part of a gap
   | line_break    // a line break in a gap
-  | refuse        // a mistake, which the next state's `problem` names
+  | refuse(Problem)
 
 pub data Move { role: Role, next: State }
 
@@ -44,7 +44,7 @@ fn follow(state: grammar.State, byte: u8) -> (Role, grammar.State) {
       (false, state.restarted(byte))
     }
   } catch problem {
-    return (:refuse, grammar.State { mode: :text, place: :refused(problem) })
+    return (:refuse(problem), state)
   }
 
   role: Role = if next.place is :undecided {
@@ -71,7 +71,7 @@ fn reachable_states() -> List<grammar.State> {
 }
 
 fn all_moves() -> [[Move; 256]; max_states] {
-  var moves = [[Move { role: :refuse, next: 0 }; 256]; max_states]
+  var moves = [[Move { role: :start, next: first_state }; 256]; max_states]
   for row, state in states {
     for byte in 0..256 {
       (role, next) = follow(state, u8(byte))

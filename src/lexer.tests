@@ -5,7 +5,7 @@ table sign(role: Role) -> Str {
   :open_comment => "#"
   :blank        => " "
   :line_break   => "n"
-  :refuse       => "!"
+  :refuse(_)    => "!"
 }
 
 // Returns a sign for the role of each byte.
@@ -21,7 +21,11 @@ fn roles(page: [u8]) -> Text {
 
 fn facts_after(page: [u8]) -> Facts {
   var state = first_state
-  for byte in page { state = move(state, byte).next }
+  for byte in page {
+    if move(state, byte).role is :refuse(problem) { return Facts { ..facts(state), problem } }
+    state = move(state, byte).next
+  }
+
   facts(state)
 }
 

@@ -1,6 +1,4 @@
 // Copies a page's tokens, and keeps one byte of each gap that's needed.
-must only panic explicitly
-
 import ./gaps { Gap }
 import ./lexer
 import ./nesting { Nesting }
@@ -45,6 +43,7 @@ pub fn Machine.run(edit self, input: [u8], edit out: Output) -> Size fails Stopp
   }
 
   claim never allocates
+  claim never panics
 
   section = @section()
   for at, byte in input {
@@ -60,6 +59,7 @@ pub fn Machine.finish(edit self, edit out: Output) fails Problem {
   require @pending() <= out.room()
   claim out.size <= old out.size + old @pending()
   claim never allocates
+  claim never panics
 
   if lexer.facts(@state).problem is some(problem) { fail problem }
   if @held.take() is some(first) { @start_token(first, @state, edit out) }
@@ -81,7 +81,7 @@ inline fn Machine.step(edit self, byte: u8, edit out: Output) fails Problem {
     :hold => @held = byte
     :blank | :open_comment => if @gap is :empty { @gap = :space }
     :line_break => @gap = :line_break
-    :refuse => fail lexer.facts(move.next).problem else panic("a refusal has a problem")
+    :refuse(problem) => fail problem
   }
 
   @state = move.next

@@ -4,6 +4,8 @@
 import ./grammar
 import ./tokens { Mode, Problem, Token }
 
+part proofs/lexer_laws
+
 const states: List<grammar.State> = reachable_states()
 
 // The tables have a row for every u8, so a lookup needs no bounds check.

@@ -1,0 +1,78 @@
+// All that the proofs need to know of the lexer's tables. The build checks it of every entry, so
+// a change to the grammar needs no new proof as long as these laws still hold.
+part of lexer
+
+// `blank` is the state between tokens that a gap here leads to, or none if no gap can be here.
+pub data Phase { is_gap: Bool, is_held: Bool, blank: State? }
+
+const phase_table: [Phase; max_states] = all_phases()
+
+pub fn phase(state: State) -> Phase { phase_table[state] }
+
+fn all_phases() -> [Phase; max_states] {
+  var rows = [Phase { is_gap: false, is_held: false, blank: none }; max_states]
+  for row, state in states {
+    is_gap = state.place is :blank | :markup_comment(_) | :code_comment(_)
+    rows[row].is_gap = is_gap
+    rows[row].is_held = state.place is :undecided
+    if is_gap or move(u8(row), ' ').role is :blank {
+      rows[row].blank =
+        states.find(grammar.State { mode: state.mode, place: :blank }).map(at => u8(at))
+    }
+  }
+
+  rows
+}
+
+// A byte's role agrees with the states on both sides of it.
+pub fn role_fits(state: State, byte: u8) -> Bool {
+  Move { role, next } = move(state, byte)
+  (from, to) = (phase(state), phase(next))
+  stays_between = from.blank is not none and to.blank == from.blank
+  match role {
+    :extend => not from.is_gap and not to.is_gap and not to.is_held
+    :start => not to.is_gap and not to.is_held
+    :hold => stays_between and to.is_held and not to.is_gap
+    :open_comment => from.is_held and stays_between and to.is_gap and not to.is_held
+    :blank | :line_break => stays_between and to.is_gap and not to.is_held
+    :refuse(_) => true
+  }
+}
+
+// Wherever a gap can be, one blank will do, and what follows doesn't depend on which gap it was.
+pub fn gaps_are_alike(state: State, byte: u8) -> Bool {
+  blank = phase(state).blank else return true
+  if move(state, byte).role is :start | :hold and move(state, byte) != move(blank, byte) {
+    return false
+  }
+
+  can_end = facts(state).problem is none
+  can_end_after_blank = facts(blank).problem is none
+  if phase(state).is_gap { return can_end_after_blank or not can_end }
+  can_end == can_end_after_blank
+    and move(state, ' ') == Move { role: :blank, next: blank }
+    and move(state, '\n') == Move { role: :line_break, next: blank }
+}
+
+fn is_lawful(state: State, byte: u8) -> Bool {
+  role_fits(state, byte) and gaps_are_alike(state, byte)
+}
+
+// The build stops if `checked` doesn't meet this `where`.
+data Checked { rows: Size, columns: Size }
+  where rows <= 256 and columns <= 256 and every row in 0..rows {
+    every column in 0..columns { is_lawful(u8(row), u8(column)) }
+  }
+
+const checked = Checked { rows: max_states, columns: 256 }
+
+proof fn law_at(area: Checked, state: State, byte: u8) {
+  require state < area.rows, byte < area.columns
+  claim is_lawful(state, byte)
+}
+
+pub proof fn laws(state: State, byte: u8) {
+  claim role_fits(state, byte) and gaps_are_alike(state, byte)
+
+  law_at(checked, state, byte)
+}

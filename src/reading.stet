@@ -1,0 +1,145 @@
+// What a page reads as, and the rule that shrinking doesn't change it. Only claims use this.
+import ./gaps { Gap, Meaning }
+import ./lexer { Move, State }
+import ./nesting { Nesting }
+import ./tokens { Token }
+
+part proofs/same_reading
+
+// A token reads as what the gap before it means and its own kind, and then each of its bytes.
+// Strings and preformatted text are tokens too.
+pub type Mark = token(after: Meaning, kind: Token) | byte(u8)
+
+// Returns none if the page has a mistake.
+pub spec fn reading(page: [u8]) -> [Mark]? { reader_after(page).final_marks() }
+
+// The page without its comments and its spare blanks.
+pub spec fn shrunk(page: [u8]) -> [u8] {
+  reader = reader_after(page)
+  kept_so_far(page) + reader.released_bytes(reader.state)
+}
+
+pub proof fn shrinking_keeps_the_reading(page: [u8]) {
+  require reading(page) is not none
+  claim reading(shrunk(page)) == reading(page)
+
+  reader = reader_after(page)
+  stays_in_step(page)
+  ends_in_step(reader, reader_after(kept_so_far(page)))
+  reads_on(kept_so_far(page), reader.released_bytes(reader.state))
+}
+
+// Remembers what a Machine does, and also all that it has read.
+pub spec data Reader {
+  state: State = lexer.first_state,
+  previous: State = lexer.first_state,
+  gap: Gap = :empty,
+  held: u8? = none,
+  nesting: Nesting = Nesting(),
+  is_refused: Bool = false,
+  marks: List<Mark> = [],
+}
+
+pub spec fn reader_after(page: [u8]) -> Reader { Reader {}.over(page) }
+
+spec fn Reader.over(self, bytes: [u8]) -> Reader {
+  last = bytes.last() else return self
+  @over(bytes[..bytes.size - 1]).after(last)
+}
+
+pub spec fn Reader.after(self, byte: u8) -> Reader {
+  opaque
+
+  move = lexer.move(@state, byte)
+  ready = if move.role is :open_comment {
+    Reader { ..self, held: none }
+  } else {
+    @released(@held_as(move))
+  }
+
+  ready.moved(move, byte)
+}
+
+pub spec fn Reader.held_as(self, move: Move) -> State {
+  if move.role is :extend { move.next } else { @state }
+}
+
+pub spec fn Reader.released(self, state: State) -> Reader {
+  if @held is some(first) { @started(first, state) } else { self }
+}
+
+pub spec fn Reader.moved(self, move: Move, byte: u8) -> Reader {
+  next = Reader { ..self, state: move.next }
+  match move.role {
+    :extend => Reader { ..next, previous: move.next, marks: @marks + [Mark.byte(byte)] }
+    :start => next.started(byte, move.next)
+    :hold => Reader { ..next, held: byte }
+    :blank | :open_comment => Reader { ..next, gap: if @gap is :empty { :space } else { @gap } }
+    :line_break => Reader { ..next, gap: :line_break }
+    :refuse(_) => Reader { ..next, is_refused: true }
+  }
+}
+
+pub spec fn Reader.started(self, first: u8, state: State) -> Reader {
+  token = lexer.facts(state).token
+  nesting = followed(@nesting, token)
+  Reader {
+    state: @state,
+    previous: state,
+    nesting: nesting else @nesting,
+    is_refused: @is_refused or nesting is none,
+    marks: @marks + [Mark.token(@meaning_before(token), token), Mark.byte(first)],
+  }
+}
+
+pub spec fn followed(nesting: Nesting, token: Token) -> Nesting? {
+  opaque
+
+  var next = nesting
+  next.follow(token) catch _ { return none }
+  next
+}
+
+spec fn Reader.meaning_before(self, token: Token) -> Meaning {
+  before = lexer.facts(@previous)
+  @gap.meaning(before.mode, before.token, token, @nesting.innermost())
+}
+
+spec fn Reader.final_marks(self) -> [Mark]? {
+  last = @released(@state)
+  if last.is_refused or lexer.facts(@state).problem is not none { none } else { last.marks }
+}
+
+// What has been written by the time that this much of a page has been read.
+pub spec fn kept_so_far(page: [u8]) -> [u8] {
+  last = page.last() else return []
+  earlier = page[..page.size - 1]
+  kept_so_far(earlier) + reader_after(earlier).kept(last)
+}
+
+pub spec fn Reader.kept(self, byte: u8) -> [u8] {
+  opaque
+
+  move = lexer.move(@state, byte)
+  state = @held_as(move)
+  match move.role {
+    :open_comment => []
+    :extend => @released_bytes(state) + [byte]
+    :start => @released_bytes(state) + @released(state).first_bytes(byte, move.next)
+    else => @released_bytes(state)
+  }
+}
+
+pub spec fn Reader.released_bytes(self, state: State) -> [u8] {
+  if @held is some(first) { @first_bytes(first, state) } else { [] }
+}
+
+pub spec fn Reader.first_bytes(self, first: u8, state: State) -> [u8] {
+  if not @keeps_gap(first, state) { return [first] }
+  [if @gap is :line_break { '\n' } else { ' ' }, first]
+}
+
+spec fn Reader.keeps_gap(self, first: u8, state: State) -> Bool {
+  would_join = lexer.move(@previous, first).role is not :start | :hold
+  @gap is not :empty and (would_join or @meaning_before(lexer.facts(state).token) is not :nothing)
+}

@@ -3,6 +3,7 @@ import ./gaps { Gap }
 import ./lexer
 import ./nesting { Nesting }
 import ./output { Output }
+import ./reading { Reader, has_mistake, kept_so_far, reader_after }
 import ./tokens { Problem, Section }
 
 // All that has to be remembered of the page so far.
@@ -12,12 +13,24 @@ pub type Machine {
   gap: Gap,               // what has been skipped since that token
   held: u8?,              // a `/` or a `<` that may turn out to open a comment
   nesting: Nesting,
+  pub readonly page: ProofOnly<List<u8>> = proof_only([]),
+}
+
+// Whether the machine has followed `page` with no mistake, and is ready for more.
+pub spec fn Machine.is_reading(self) -> Bool { @is_at(reader_after(@page)) }
+
+spec fn Machine.is_at(self, reader: Reader) -> Bool {
+  not reader.is_refused
+    and (@state, @previous, @gap, @held) == (reader.state, reader.previous, reader.gap, reader.held)
+    and @nesting == reader.nesting
 }
 
 // `at` is the offset in the input of the byte at which the problem showed.
 pub data Stopped { problem: Problem, at: Size }
 
 pub fn Machine.new() -> Machine {
+  claim result.is_reading() and result.page == []
+
   Machine {
     state: lexer.first_state,
     previous: lexer.first_state,
@@ -32,6 +45,11 @@ pub fn Machine.section(self) -> Section { lexer.facts(@state).mode.section() }
 // How many of the bytes that were read may still have to be written.
 pub fn Machine.pending(self) -> Int { Int(@gap is not :empty) + Int(@held is not none) }
 
+// Whether the output has grown by just what's kept of the bytes that the page has grown by.
+pub spec fn has_kept(old_page: [u8], page: [u8], old_out: [u8], out: [u8]) -> Bool {
+  old_out.is_prefix_of(out) and kept_so_far(page) == kept_so_far(old_page) + out[old_out.size..]
+}
+
 // Reads to the end of the input or of the current section, and returns how many bytes that was.
 pub fn Machine.run(edit self, input: [u8], edit out: Output) -> Size fails Stopped {
   require @pending() + input.size <= out.room()
@@ -42,11 +60,28 @@ pub fn Machine.run(edit self, input: [u8], edit out: Output) -> Size fails Stopp
     out.size + @pending() <= old out.size + old @pending() + result
   }
 
+  claim if succeeds and old @is_reading() {
+    @is_reading()
+      and @page == old @page + input[..result]
+      and has_kept(old @page, @page, old out.bytes(), out.bytes())
+  }
+
+  claim if fails and old @is_reading() { has_mistake(old @page + input) }
+
   claim never allocates
   claim never panics
 
   section = @section()
   for at, byte in input {
+    invariant out.size + @pending() <= old out.size + old @pending() + at
+    invariant @page == old @page + input[..at]
+    invariant if old @is_reading() {
+      @is_reading() and has_kept(old @page, @page, old out.bytes(), out.bytes())
+    }
+
+    proof reading.one_more_byte(@page, byte)
+    proof reading.mistakes_stay(@page + [byte], input[at + 1..])
+    prove @page + [byte] + input[at + 1..] == old @page + input
     @step(byte, edit out) catch problem { fail Stopped { problem, at } }
     if byte == '>' and @section() != section { return at + 1 }
   }
@@ -58,6 +93,12 @@ pub fn Machine.run(edit self, input: [u8], edit out: Output) -> Size fails Stopp
 pub fn Machine.finish(edit self, edit out: Output) fails Problem {
   require @pending() <= out.room()
   claim out.size <= old out.size + old @pending()
+  claim @page == old @page
+  claim if old @is_reading() { succeeds == (reading.reading(@page) is not none) }
+  claim if succeeds and old @is_reading() {
+    kept_so_far(@page) + out.bytes()[old out.size..] == reading.shrunk(@page)
+  }
+
   claim never allocates
   claim never panics
 
@@ -66,6 +107,17 @@ pub fn Machine.finish(edit self, edit out: Output) fails Problem {
 }
 
 inline fn Machine.step(edit self, byte: u8, edit out: Output) fails Problem {
+  spec reader = reader_after(old @page)
+  proved require @pending() < out.room()
+  claim if succeeds { out.size + @pending() <= old out.size + old @pending() + 1 }
+  claim @page == old @page + [byte]
+  claim if old @is_reading() { fails == reader.after(byte).is_refused }
+  claim if succeeds and old @is_reading() { @is_at(reader.after(byte)) }
+  claim if succeeds and old @is_reading() { out.bytes() == old out.bytes() + reader.kept(byte) }
+
+  proof unfold reader.after(byte)
+  proof unfold reader.kept(byte)
+  @page = proof_only(@page + [byte])
   move = lexer.move(@state, byte)
   if @held.take() is some(first) and move.role is not :open_comment {
     // The second byte can change the token's kind, as when `<` becomes `<b`.

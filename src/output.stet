@@ -17,6 +17,7 @@ pub fn Output.clear(edit self) { @size = 0 }
 
 pub fn Output.push(edit self, byte: u8) {
   require @room() > 0
+  claim @bytes() == old @bytes() + [byte]
 
   @buffer[@size] = byte
   @size += 1

@@ -13,6 +13,21 @@ pub type Mark = token(after: Meaning, kind: Token) | byte(u8)
 // Returns none if the page has a mistake.
 pub spec fn reading(page: [u8]) -> [Mark]? { reader_after(page).final_marks() }
 
+// Whether a mistake has shown by the end of these first bytes of a page.
+pub spec fn has_mistake(start: [u8]) -> Bool { reader_after(start).is_refused }
+
+pub proof fn mistakes_stay(start: [u8], rest: [u8]) {
+  decreases rest.size
+  claim if has_mistake(start) { has_mistake(start + rest) and reading(start + rest) is none }
+
+  if rest.last() is some(byte) {
+    earlier = rest[..rest.size - 1]
+    mistakes_stay(start, earlier)
+    one_more_byte(start + earlier, byte)
+    refusal_is_final(reader_after(start + earlier), byte)
+  }
+}
+
 // The page without its comments and its spare blanks.
 pub spec fn shrunk(page: [u8]) -> [u8] {
   reader = reader_after(page)
@@ -115,6 +130,11 @@ pub spec fn kept_so_far(page: [u8]) -> [u8] {
   last = page.last() else return []
   earlier = page[..page.size - 1]
   kept_so_far(earlier) + reader_after(earlier).kept(last)
+}
+
+pub proof fn one_more_byte(page: [u8], byte: u8) {
+  claim reader_after(page + [byte]) == reader_after(page).after(byte)
+  claim kept_so_far(page + [byte]) == kept_so_far(page) + reader_after(page).kept(byte)
 }
 
 pub spec fn Reader.kept(self, byte: u8) -> [u8] {

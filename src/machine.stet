@@ -3,7 +3,7 @@ import ./gaps { Gap }
 import ./lexer
 import ./nesting { Nesting }
 import ./output { Output }
-import ./reading { Reader, has_mistake, kept_so_far, reader_after }
+import ./reading { Reader, has_mistake, kept_so_far, reader_after, reading_of }
 import ./tokens { Problem, Section }
 
 // All that has to be remembered of the page so far.
@@ -94,7 +94,7 @@ pub fn Machine.finish(edit self, edit out: Output) fails Problem {
   require @pending() <= out.room()
   claim out.size <= old out.size + old @pending()
   claim @page == old @page
-  claim if old @is_reading() { succeeds == (reading.reading(@page) is not none) }
+  claim if old @is_reading() { succeeds == (reading_of(@page) is not none) }
   claim if succeeds and old @is_reading() {
     kept_so_far(@page) + out.bytes()[old out.size..] == reading.shrunk(@page)
   }

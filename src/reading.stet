@@ -11,14 +11,16 @@ part proofs/same_reading
 pub type Mark = token(after: Meaning, kind: Token) | byte(u8)
 
 // Returns none if the page has a mistake.
-pub spec fn reading(page: [u8]) -> [Mark]? { reader_after(page).final_marks() }
+pub spec fn reading_of(page: [u8]) -> [Mark]? { reader_after(page).final_marks() }
 
 // Whether a mistake has shown by the end of these first bytes of a page.
 pub spec fn has_mistake(start: [u8]) -> Bool { reader_after(start).is_refused }
 
 pub proof fn mistakes_stay(start: [u8], rest: [u8]) {
   decreases rest.size
-  claim if has_mistake(start) { has_mistake(start + rest) and reading(start + rest) is none }
+  claim if has_mistake(start) {
+    has_mistake(start + rest) and reading_of(start + rest) is none
+  }
 
   if rest.last() is some(byte) {
     earlier = rest[..rest.size - 1]
@@ -35,8 +37,8 @@ pub spec fn shrunk(page: [u8]) -> [u8] {
 }
 
 pub proof fn shrinking_keeps_the_reading(page: [u8]) {
-  require reading(page) is not none
-  claim reading(shrunk(page)) == reading(page)
+  require reading_of(page) is not none
+  claim reading_of(shrunk(page)) == reading_of(page)
 
   reader = reader_after(page)
   stays_in_step(page)

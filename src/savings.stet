@@ -6,6 +6,10 @@ pub type Tally { pub readonly before: Size = 0, pub readonly after: Size = 0 }
 
 pub type Savings { tallies: [Tally; 4] }
 
+pub spec fn Savings.adds_up_to(self, before: Int, after: Int) -> Bool {
+  @tallies.sum(tally => tally.before) == before and @tallies.sum(tally => tally.after) == after
+}
+
 pub fn Savings.new() -> Savings { Savings { tallies: [Tally {}; 4] } }
 
 pub fn Savings.add(edit self, section: Section, before: Size, after: Size) {
@@ -17,6 +21,8 @@ pub fn Savings.add(edit self, section: Section, before: Size, after: Size) {
 pub fn Savings.of(self, section: Section) -> Tally { @tallies[Int(section)] }
 
 pub fn Savings.total(self) -> Tally {
+  claim @adds_up_to(result.before, result.after)
+
   var total = Tally {}
   for tally in @tallies {
     total.before += tally.before

@@ -1,6 +1,7 @@
 // Shrinks a page that arrives in pieces, and counts its lines and its savings on the way.
 import ./machine { Machine }
 import ./output { Output }
+import ./reading { has_mistake, kept_so_far, reading_of, shrinking_keeps_the_reading }
 import ./savings { Savings }
 import ./tokens { Problem }
 
@@ -10,22 +11,55 @@ pub const max_piece_size = output.capacity - 2
 // `line` is none if the problem only shows at the end of the page.
 pub data Mistake { problem: Problem, line: Int? }
 
-// After `finish` or a Mistake, the page is over, and the Shrinker mustn't be fed again.
-pub type Shrinker { machine: Machine, line: Int, pub readonly savings: Savings }
+pub type Shrinker {
+  machine: Machine,
+  line: Int = 1,
+  pub readonly savings: Savings,
+  pub readonly is_over: Bool = false,                          // after `finish` or a Mistake
+  pub readonly written: ProofOnly<List<u8>> = proof_only([]),  // all of the output so far
+}
+  claim @is_over or is_accounted_for(@machine, @savings, @written)
 
-pub fn Shrinker.new() -> Shrinker { Shrinker { machine: Machine(), line: 1, savings: Savings() } }
+spec fn is_accounted_for(progress: Machine, counted: Savings, written: [u8]) -> Bool {
+  progress.is_reading()
+    and written == kept_so_far(progress.page)
+    and written.size + progress.pending() <= progress.page.size
+    and counted.adds_up_to(progress.page.size, written.size)
+}
+
+// All of the input so far.
+pub spec fn Shrinker.page(self) -> [u8] { @machine.page }
+
+pub fn Shrinker.new() -> Shrinker {
+  claim result.page() == [] and result.written == [] and not result.is_over
+
+  Shrinker { machine: Machine(), savings: Savings() }
+}
 
 // Replaces what's in `out` with the next part of the shrunk page. A piece may end anywhere.
 pub fn Shrinker.feed(edit self, piece: [u8], edit out: Output) fails Mistake {
-  require piece.size <= max_piece_size
+  require not @is_over, piece.size <= max_piece_size
+  claim if succeeds {
+    @page() == old @page() + piece and @written == old @written + out.bytes()
+  }
+
+  claim if fails { has_mistake(old @page() + piece) }
+  claim @is_over == fails
   claim never allocates
 
   out.clear()
   var at: Size = 0
   while at < piece.size {
+    invariant @machine.page == old @machine.page + piece[..at]
+    invariant is_accounted_for(@machine, @savings, @written + out.bytes())
+
+    // So the buffer always has room for the rest of the piece.
+    invariant out.size + @machine.pending() <= at + 2
+
     section = @machine.section()
     size_before = out.size
     count = @machine.run(piece[at..], edit out) catch stopped {
+      @is_over = true
       @line += count_lines(piece[..at + stopped.at])
       fail Mistake { problem: stopped.problem, line: @line }
     }
@@ -35,15 +69,34 @@ pub fn Shrinker.feed(edit self, piece: [u8], edit out: Output) fails Mistake {
   }
 
   @line += count_lines(piece)
+  @written = proof_only(@written + out.bytes())
 }
 
 // Replaces what's in `out` with the last part of the shrunk page.
 pub fn Shrinker.finish(edit self, edit out: Output) fails Mistake {
+  require not @is_over
+  claim @page() == old @page()
+  claim if succeeds { @written == old @written + out.bytes() }
+
+  // A page is refused just when it has a mistake.
+  claim succeeds == (reading_of(@page()) is not none)
+
+  // The output has the same tokens, byte for byte, and the same spaces and statement endings.
+  claim if succeeds { reading_of(@written) == reading_of(@page()) }
+
+  // The page never gets larger.
+  claim if succeeds { @written.size <= @page().size }
+
+  // The totals are the real sizes.
+  claim if succeeds { @savings.adds_up_to(@page().size, @written.size) }
   claim never allocates
 
+  @is_over = true
   out.clear()
   @machine.finish(edit out) catch problem { fail Mistake { problem, line: none } }
   @savings.add(@machine.section(), 0, out.size)
+  @written = proof_only(@written + out.bytes())
+  proof shrinking_keeps_the_reading(@machine.page)
 }
 
 simd fn count_lines(bytes: [u8]) -> Size { bytes.count(byte => byte == '\n') }

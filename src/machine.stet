@@ -115,8 +115,6 @@ inline fn Machine.step(edit self, byte: u8, edit out: Output) fails Problem {
   claim if succeeds and old @is_reading() { @is_at(reader.after(byte)) }
   claim if succeeds and old @is_reading() { out.bytes() == old out.bytes() + reader.kept(byte) }
 
-  proof unfold reader.after(byte)
-  proof unfold reader.kept(byte)
   @page = proof_only(@page + [byte])
   move = lexer.move(@state, byte)
   if @held.take() is some(first) and move.role is not :open_comment {

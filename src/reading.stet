@@ -25,8 +25,6 @@ pub proof fn mistakes_stay(start: [u8], rest: [u8]) {
   if rest.last() is some(byte) {
     earlier = rest[..rest.size - 1]
     mistakes_stay(start, earlier)
-    one_more_byte(start + earlier, byte)
-    refusal_is_final(reader_after(start + earlier), byte)
   }
 }
 
@@ -46,7 +44,7 @@ pub proof fn shrinking_keeps_the_reading(page: [u8]) {
   reads_on(kept_so_far(page), reader.released_bytes(reader.state))
 }
 
-// Remembers what a Machine does, and also all that it has read.
+// Has a Machine's fields, and also the marks of all that it has read.
 pub spec data Reader {
   state: State = lexer.first_state,
   previous: State = lexer.first_state,
@@ -77,15 +75,17 @@ pub spec fn Reader.after(self, byte: u8) -> Reader {
   ready.moved(move, byte)
 }
 
-pub spec fn Reader.held_as(self, move: Move) -> State {
+// The state that gives a held byte its kind of token.
+spec fn Reader.held_as(self, move: Move) -> State {
   if move.role is :extend { move.next } else { @state }
 }
 
-pub spec fn Reader.released(self, state: State) -> Reader {
+// The reader once a held byte has turned out to start a token.
+spec fn Reader.released(self, state: State) -> Reader {
   if @held is some(first) { @started(first, state) } else { self }
 }
 
-pub spec fn Reader.moved(self, move: Move, byte: u8) -> Reader {
+spec fn Reader.moved(self, move: Move, byte: u8) -> Reader {
   next = Reader { ..self, state: move.next }
   match move.role {
     :extend => Reader { ..next, previous: move.next, marks: @marks + [Mark.byte(byte)] }
@@ -97,7 +97,7 @@ pub spec fn Reader.moved(self, move: Move, byte: u8) -> Reader {
   }
 }
 
-pub spec fn Reader.started(self, first: u8, state: State) -> Reader {
+spec fn Reader.started(self, first: u8, state: State) -> Reader {
   token = lexer.facts(state).token
   nesting = followed(@nesting, token)
   Reader {
@@ -109,7 +109,7 @@ pub spec fn Reader.started(self, first: u8, state: State) -> Reader {
   }
 }
 
-pub spec fn followed(nesting: Nesting, token: Token) -> Nesting? {
+spec fn followed(nesting: Nesting, token: Token) -> Nesting? {
   opaque
 
   var next = nesting
@@ -152,11 +152,12 @@ pub spec fn Reader.kept(self, byte: u8) -> [u8] {
   }
 }
 
-pub spec fn Reader.released_bytes(self, state: State) -> [u8] {
+spec fn Reader.released_bytes(self, state: State) -> [u8] {
   if @held is some(first) { @first_bytes(first, state) } else { [] }
 }
 
-pub spec fn Reader.first_bytes(self, first: u8, state: State) -> [u8] {
+// What's kept of the gap before a token, and then the token's first byte.
+spec fn Reader.first_bytes(self, first: u8, state: State) -> [u8] {
   if not @keeps_gap(first, state) { return [first] }
   [if @gap is :line_break { '\n' } else { ' ' }, first]
 }

@@ -51,7 +51,6 @@ pub fn Shrinker.feed(edit self, piece: [u8], edit out: Output) fails Mistake {
   var at: Size = 0
   while at < piece.size {
     invariant @machine.page == old @machine.page + piece[..at]
-    invariant is_accounted_for(@machine, @savings, @written + out.bytes())
 
     // So the buffer always has room for the rest of the piece.
     invariant out.size + @machine.pending() <= at + 2

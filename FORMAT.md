@@ -1,7 +1,7 @@
 # The fan page format
 A page is markup, with style, script and preformatted sections in it. It borrows its looks from HTML, CSS and JavaScript, but has its own smaller rules. Scripts have no regular expression literals, for example.
 
-A page is read as bytes, so UTF-8 and any other encoding that extends ASCII pass through.
+A page is read as bytes, so UTF-8 and one-byte encodings such as Latin-1 pass through.
 
 ## Gaps
 A *blank* is a space, a tab or a line break, and a *line break* is LF or CR. A *gap* is a run of blanks and comments between two tokens. A comment by itself is a gap too, and a line break inside a comment counts.
@@ -24,7 +24,7 @@ Everything up to the first `</pre>` is kept as it is.
 ## Styles and scripts
 - A comment runs from `/*` to the next `*/`.
 - A string is in `"` or `'`. A backslash escapes the next byte, and a line break that isn't escaped is a mistake. An escaped CR LF counts as one line break.
-- Outside strings and comments, `</` has to start the section's closing tag. Inside them it's only text.
+- A token that starts with `</` has to be the section's closing tag. Inside a string or a comment, that tag is only text.
 - `( )`, `[ ]` and `{ }` have to pair up within the section, at most 256 deep.
 
 ### Styles

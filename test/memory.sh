@@ -1,0 +1,75 @@
+#!/bin/sh
+# Compares the whole command's peak memory on a short page and on one that's 100 times as long, by
+# each way that a page can come in and go out.
+set -eu
+
+if ! command time -f %M -o peak true 2> /dev/null; then
+  echo "GNU time is needed to measure memory" > "$SKIP_FILE"
+  exit 0
+fi
+
+# Two runs on one page differ by about 500 KB. Keeping any one part of the long page takes 16 MB.
+slack_kb=4000
+
+run_of() { head -c "$size" /dev/zero | tr '\0' "$1"; }
+lines_of() { yes "$1" | head -n $((size / 20)); }
+
+# Prints a page whose parts each have `size` bytes or more.
+page() {
+  size=$1
+  printf '<!--'; run_of -; printf '%s' '--><pre>'; run_of ' '; printf '</pre>'
+  run_of '\n'; run_of a
+  printf '<script>"'; run_of /; printf '"'; lines_of 'if ( a ) { b [ 1 ] } // c'; printf '</script>'
+  lines_of '<style> a { b : c } </style>'
+}
+
+measured() { command time -f %M -o peak "$PROGRAM" "$@" 2> report; }
+
+file_to_file() { measured "$1" -o out; }
+file_to_stdout() { measured "$1" > out; }
+stdin_to_file() { measured -o out < "$1"; }
+pipe_to_slow_pipe() { cat "$1" | measured | { sleep 1; cat > out; }; }
+
+named_pipe_to_named_pipe() {
+  timeout 60 sh -c 'cat "$0" > source' "$1" &
+  timeout 60 sh -c 'cat sink > out' &
+  measured source -o sink
+  wait
+}
+
+# Prints the peak in KB, once it's clear that the run did the whole job.
+peak_of() {
+  rm -f out peak
+  "$1" "$2"
+  cmp out "$2.expected" >&2
+  cat peak
+}
+
+expect_same_memory() {
+  if [ "$3" -gt $(($2 + slack_kb)) ]; then
+    echo "$1: the short page took $2 KB, but the long one took $3 KB"
+    exit 1
+  fi
+}
+
+page 160000 > short
+page 16000000 > long
+for name in short long; do "$PROGRAM" -q $name > $name.expected; done
+mkfifo source sink
+
+for way in file_to_file file_to_stdout stdin_to_file pipe_to_slow_pipe named_pipe_to_named_pipe; do
+  short_kb=$(peak_of $way short)
+  long_kb=$(peak_of $way long)
+  expect_same_memory $way "$short_kb" "$long_kb"
+done
+
+# A mistake at the very end has its line without the page having been kept.
+peak_of_refused() {
+  { cat "$1"; printf '<script>)'; } | measured -o out || true
+  grep -q "^shrink: line $(($(wc -l < "$1") + 1)): " report
+  tail -n 1 peak
+}
+
+short_kb=$(peak_of_refused short)
+long_kb=$(peak_of_refused long)
+expect_same_memory "a refused page" "$short_kb" "$long_kb"

@@ -2,20 +2,25 @@
 
 pub type Item = token(List<u8>) | space | statement_end
 
+// `sizes` has the bytes in each kind of section, by its name.
+pub data Reading { items: List<Item>, sizes: Map<Text, Int> }
+
 type Malformed {}
 
 type Reader {
   rest: [u8],
   items: List<Item> = [],
+  sizes: Map<Text, Int> = Map.of_pairs([("style", 0), ("script", 0), ("pre", 0)]),
   last: [u8] = "",  // the last token
   gap: [u8] = "",   // the gap after it
 }
 
 // Returns none if the page has a mistake.
-pub fn read(page: [u8]) -> List<Item>? {
+pub fn read(page: [u8]) -> Reading? {
   var reader = Reader { rest: page }
   reader.markup() catch _ { return none }
-  reader.items
+  reader.sizes["markup"] = page.size - reader.sizes.values().sum()
+  Reading { items: reader.items, sizes: reader.sizes }
 }
 
 const blanks = " \t\r\n"
@@ -104,6 +109,7 @@ fn Reader.tag(edit self) {
     @token(if @rest[0] is '"' | '\'' { @string_size(false) } else { max(@size_until(0, stops), 1) })
   }
 
+  size_left = @rest.size
   match name {
     "pre" => @token(@rest.lower_ascii().find_bytes("</pre>") else fail Malformed {})
     "style" => @style()
@@ -113,6 +119,7 @@ fn Reader.tag(edit self) {
 
   if not @sees("</{name}>") { fail Malformed {} }
   @token(name.size + 3)
+  @sizes[name] += size_left - @rest.size
 }
 
 const style_marks = `()[]{}:;,+>~/!=<`
@@ -182,7 +189,8 @@ fn Reader.script(edit self) {
 }
 
 test "the model reads a page as FORMAT.md says" {
-  items = read("a  <script>b++ // c\n(\n)</script>") else panic("the page is well formed")
+  Reading { items, sizes } =
+    read("a  <script>b++ // c\n(\n)</script>") else panic("the page is well formed")
   shown = items.map(item => match item {
     :token(bytes) => bytes.utf8_lossy()
     :space => "SPACE"
@@ -190,4 +198,5 @@ test "the model reads a page as FORMAT.md says" {
   })
 
   expect shown.join(" ") == "a SPACE <script > b ++ END ( ) </script>"
+  expect sizes == Map.of_pairs([("markup", 11), ("style", 0), ("script", 21), ("pre", 0)])
 }

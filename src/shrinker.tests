@@ -45,16 +45,22 @@ test "a mistake has its line, whichever piece it's in" {
 
 // Expects all of the rules to hold of a page, as the model reads it.
 fn check_rules(page: [u8], piece_size: Size = max_piece_size) {
-  items = model.read(page) else {
+  model.Reading { items, sizes } = model.read(page) else {
     expect shrink(page, piece_size) fails Mistake { .. }
     return
   }
 
   Shrunk { page: shrunk, savings } = shrink(page, piece_size)
-  expect model.read(shrunk) == items
+  reread = model.read(shrunk) else panic("the shrunk page has a mistake")
+  expect reread.items == items
   expect shrunk.size <= page.size
   expect savings.total().before == page.size and savings.total().after == shrunk.size
-  expect Section.all.all(section => savings.of(section).after <= savings.of(section).before)
+  for section in Section.all {
+    tally = savings.of(section)
+    expect tally.before == sizes[section.name] and tally.after == reread.sizes[section.name]
+    expect tally.after <= tally.before
+  }
+
   expect shrink(shrunk).page == shrunk
 
   // Nothing is left between two tokens but a single blank that the page can't do without.
@@ -63,7 +69,7 @@ fn check_rules(page: [u8], piece_size: Size = max_piece_size) {
     :token(token) = item else continue
     if not shrunk[at..].starts_with(token) {
       expect shrunk[at] is ' ' | '\n'
-      expect model.read(concat([shrunk[..at], shrunk[at + 1..]])) != items
+      expect model.read(concat([shrunk[..at], shrunk[at + 1..]]))?.items != items
       at += 1
     }
 

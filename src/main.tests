@@ -56,6 +56,40 @@ test "a page with a mistake is refused, and the old output stays" with scenarios
   })
 }
 
+fn expect_refusal(input: Str, message: Str) {
+  expect run_command("-o new", input)
+    == CommandResult { exit_code: 1, stderr: "shrink: {message}\n" }
+  expect read_file("new") is none
+}
+
+test "each problem has its own message, and leaves no file behind" with scenarios {
+  with_tool(() => {
+    expect_refusal("<!doctype>", "line 1: a comment has to start with <!--")
+    expect_refusal("\n</3", "line 2: </ has to be followed by a tag's name")
+    expect_refusal("<style></b>", "line 1: </ has to start this section's own closing tag")
+    expect_refusal("<b\n<i>", "line 2: a tag is missing its >")
+    expect_refusal("<a b='\n'>", "line 1: a string is missing its closing quote")
+    expect_refusal("<script>/*", "at the end of the page: a comment is never closed")
+    expect_refusal(
+      "<pre>",
+      "at the end of the page: a style, script or pre section is missing its closing tag",
+    )
+    expect_refusal(
+      "<style>(\n</style>",
+      "line 2: a bracket or an at-rule is still open at the end of its section",
+    )
+    expect_refusal("<script>(]", "line 1: a closing bracket doesn't match what's open")
+    expect_refusal(
+      `<style>a{b{`,
+      "line 1: a style rule can't start inside declarations or brackets",
+    )
+    expect_refusal(
+      "<script>" + "(\n".repeat(257),
+      "line 257: brackets are nested more than 256 deep",
+    )
+  })
+}
+
 test "the original page is never overwritten" with scenarios {
   with_tool(() => {
     result = run_command("page -o ./page")

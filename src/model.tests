@@ -1,13 +1,17 @@
-// A plain reader of whole pages, written from FORMAT.md. It shares no code with the program.
+// A plain reader of whole pages, written from FORMAT.md. It shares no code with the program,
+// only the names of the problems.
+import ./tokens { Problem }
 
 pub type Item = token(List<u8>) | space | statement_end
 
 // `sizes` has the bytes in each kind of section, by its name.
 pub data Reading { items: List<Item>, sizes: Map<Text, Int> }
 
-type Malformed {}
+// `line` is none if the page ends too soon.
+pub data Malformed { problem: Problem, line: Int? }
 
 type Reader {
+  page: [u8],
   rest: [u8],
   items: List<Item> = [],
   sizes: Map<Text, Int> = Map.of_pairs([("style", 0), ("script", 0), ("pre", 0)]),
@@ -15,19 +19,31 @@ type Reader {
   gap: [u8] = "",   // the gap after it
 }
 
-// Returns none if the page has a mistake.
-pub fn read(page: [u8]) -> Reading? {
-  var reader = Reader { rest: page }
-  reader.markup() catch _ { return none }
+// Fails with the page's first mistake.
+pub fn read(page: [u8]) -> Reading fails Malformed {
+  var reader = Reader { page, rest: page }
+  reader.markup()
   reader.sizes["markup"] = page.size - reader.sizes.values().sum()
   Reading { items: reader.items, sizes: reader.sizes }
 }
+
+// A mistake that shows `ahead` bytes into the rest of the page.
+fn Reader.mistake(self, problem: Problem, ahead: Int = 0) -> Malformed {
+  before = @page[..@page.size - @rest.size + ahead]
+  Malformed { problem, line: before.split('\n').count() }
+}
+
+fn cut_short(problem: Problem) -> Malformed { Malformed { problem, line: none } }
 
 const blanks = " \t\r\n"
 
 fn has_line_break(gap: [u8]) -> Bool { gap.has('\n') or gap.has('\r') }
 
 fn Reader.sees(self, text: [u8]) -> Bool { @rest.first_items(text.size).equals_no_case_ascii(text) }
+
+fn Reader.ends_within(self, text: [u8]) -> Bool {
+  @rest.size < text.size and @sees(text[..@rest.size])
+}
 
 fn Reader.size_until(self, from: Int, stops: Str) -> Int {
   var size = from
@@ -38,14 +54,15 @@ fn Reader.size_until(self, from: Int, stops: Str) -> Int {
   size
 }
 
-fn Reader.size_through(self, from: Int, end: Str) -> Int {
-  from + (@rest[from..].find_bytes(end) else fail Malformed {}) + end.size
+fn Reader.comment_size(self, from: Int, end: Str) -> Int {
+  from + (@rest[from..].find_bytes(end) else fail cut_short(:unclosed_comment)) + end.size
 }
 
 fn Reader.string_size(self, has_escapes: Bool) -> Int {
   quote = @rest[0]
   var size = 1
-  while @rest.get(size) is some(byte) and (quote == '`' or not has_line_break([byte])) {
+  while @rest.get(size) is some(byte) {
+    if quote != '`' and has_line_break([byte]) { fail @mistake(:unclosed_string, size) }
     size += 1
     if byte == quote { return size }
     if has_escapes and byte == '\\' {
@@ -53,7 +70,7 @@ fn Reader.string_size(self, has_escapes: Bool) -> Int {
     }
   }
 
-  fail Malformed {}
+  fail cut_short(:unclosed_string)
 }
 
 fn Reader.token(edit self, size: Int) {
@@ -68,8 +85,8 @@ fn Reader.skip_gap(edit self, section: Str) -> Bool {
   while not @rest.is_empty() {
     size = match section {
       _ if blanks.has(@rest[0]) => 1
-      "markup" if @sees("<!--") => @size_through(4, "-->")
-      "style" | "script" if @sees("/*") => @size_through(2, "*/")
+      "markup" if @sees("<!--") => @comment_size(4, "-->")
+      "style" | "script" if @sees("/*") => @comment_size(2, "*/")
       "script" if @sees("//") => @rest.find_where(byte => has_line_break([byte])) else @rest.size
       else => break
     }
@@ -86,7 +103,14 @@ fn Reader.markup(edit self) {
   while @skip_gap("markup") {
     name_at = if @sees("</") { 2 } else { 1 }
     is_tag = @sees("<") and @rest.get(name_at) is some(first) and first.is_letter()
-    if @sees("<!") or (@sees("</") and not is_tag) { fail Malformed {} }
+    if @sees("<!") {
+      fail if @ends_within("<!--") { cut_short(:unclosed_comment) } else { @mistake(:bad_comment) }
+    }
+
+    if @sees("</") and not is_tag {
+      fail if @rest == "</" { cut_short(:unclosed_tag) } else { @mistake(:bad_closing_tag) }
+    }
+
     is_layout = is_after_tag and is_tag and has_line_break(@gap)
     if not (@gap.is_empty() or @items.is_empty() or is_layout) { @items.push(:space) }
     if is_tag {
@@ -105,27 +129,35 @@ fn Reader.tag(edit self) {
   @token(@size_until(1, stops))
   name = @last[1..].lower_ascii().utf8_lossy()
   while @last != ">" {
-    if not @skip_gap("tag") or @sees("<") { fail Malformed {} }
+    if not @skip_gap("tag") { fail cut_short(:unclosed_tag) }
+    if @sees("<") { fail @mistake(:unclosed_tag) }
     @token(if @rest[0] is '"' | '\'' { @string_size(false) } else { max(@size_until(0, stops), 1) })
   }
 
   size_left = @rest.size
-  match name {
-    "pre" => @token(@rest.lower_ascii().find_bytes("</pre>") else fail Malformed {})
+  still_open = match name {
+    "pre" => {
+      @token(@rest.lower_ascii().find_bytes("</pre>") else @rest.size)
+      0
+    }
     "style" => @style()
     "script" => @script()
     else => return
   }
 
-  if not @sees("</{name}>") { fail Malformed {} }
-  @token(name.size + 3)
+  closing_tag = "</{name}>"
+  if @ends_within(closing_tag) { fail cut_short(:unclosed_section) }
+  if not @sees(closing_tag) { fail @mistake(:wrong_closing_tag) }
+  if still_open > 0 { fail @mistake(:unclosed_bracket) }
+  @token(closing_tag.size)
   @sizes[name] += size_left - @rest.size
 }
 
 const style_marks = `()[]{}:;,+>~/!=<`
 
-// In `open`, @ stands for an at-rule, g for a group, and d for declarations.
-fn Reader.style(edit self) {
+// Returns how many levels are left open. In `open`, @ stands for an at-rule, g for a group, and d
+// for declarations.
+fn Reader.style(edit self) -> Int {
   var open = List<u8>(), is_after_term = false
   while @skip_gap("style") and not @sees("</") {
     first = @rest[0]
@@ -140,16 +172,18 @@ fn Reader.style(edit self) {
       ('(' | '[', _) | ('@', 'g') => open.push(first)
       ('{', 'g') => open.push('d')
       ('{', '@') => open[open.size - 1] = 'g'
-      (')', '(') | (']', '[') | ('}', 'g' | 'd') | (';', '@') => _ = open.pop()
-        else fail Malformed {}
-      ('{' | ')' | ']' | '}', _) => fail Malformed {}
+      (')', '(') | (']', '[') | ('}', 'g' | 'd') | (';', '@') => {
+        _ = open.pop() else fail @mistake(:stray_bracket)
+      }
+      ('{', _) => fail @mistake(:nested_rule)
+      (')' | ']' | '}', _) => fail @mistake(:stray_bracket)
       else => {}
     }
 
-    if open.size > 256 { fail Malformed {} }
+    if open.size > 256 { fail @mistake(:too_deep) }
   }
 
-  if not open.is_empty() { fail Malformed {} }
+  open.size
 }
 
 const script_operators = "=== !== ++ -- += -= *= /= %= == != <= >= << >> && || =>"
@@ -169,7 +203,8 @@ fn Reader.script_token_size(self) -> Int {
     else @rest.size
 }
 
-fn Reader.script(edit self) {
+// Returns how many brackets are left open.
+fn Reader.script(edit self) -> Int {
   var open = List<u8>(), can_end = false
   while @skip_gap("script") {
     if can_end and has_line_break(@gap) and (open.last() else '{') == '{' {
@@ -181,16 +216,18 @@ fn Reader.script(edit self) {
     @token(@script_token_size())
     can_end = is_script_word(first) or "\"'`)]}".has(first) or @last == "++" or @last == "--"
     if first is '(' | '[' | '{' { open.push(first) }
-    if `)]}`.bytes.find(first) is some(kind) and open.pop() != `([{`[kind] { fail Malformed {} }
-    if open.size > 256 { fail Malformed {} }
+    if `)]}`.bytes.find(first) is some(kind) and open.pop() != `([{`[kind] {
+      fail @mistake(:stray_bracket)
+    }
+
+    if open.size > 256 { fail @mistake(:too_deep) }
   }
 
-  if not open.is_empty() { fail Malformed {} }
+  open.size
 }
 
 test "the model reads a page as FORMAT.md says" {
-  Reading { items, sizes } =
-    read("a  <script>b++ // c\n(\n)</script>") else panic("the page is well formed")
+  Reading { items, sizes } = read("a  <script>b++ // c\n(\n)</script>")
   shown = items.map(item => match item {
     :token(bytes) => bytes.utf8_lossy()
     :space => "SPACE"
@@ -199,4 +236,10 @@ test "the model reads a page as FORMAT.md says" {
 
   expect shown.join(" ") == "a SPACE <script > b ++ END ( ) </script>"
   expect sizes == Map.of_pairs([("markup", 11), ("style", 0), ("script", 21), ("pre", 0)])
+}
+
+test "the model names a mistake and its line" {
+  expect read("a\r\n<script>\n'b\nc'") fails Malformed { problem: :unclosed_string, line: some(3) }
+  expect read("<script>(\n</script>") fails Malformed { problem: :unclosed_bracket, line: some(2) }
+  expect read("<script>(\n</scr") fails Malformed { problem: :unclosed_section, line: none }
 }

@@ -43,15 +43,25 @@ test "a mistake has its line, whichever piece it's in" {
   expect shrink("a\n<pre>\n", size) fails Mistake { problem: :unclosed_section, line: none }
 }
 
+fn mistake_in(page: [u8], piece_size: Size) -> Mistake? {
+  _ = shrink(page, piece_size) catch mistake { return mistake }
+  none
+}
+
+fn items_of(page: [u8]) -> List<model.Item>? {
+  reading = model.read(page) catch _ { return none }
+  reading.items
+}
+
 // Expects all of the rules to hold of a page, as the model reads it.
 fn check_rules(page: [u8], piece_size: Size = max_piece_size) {
-  model.Reading { items, sizes } = model.read(page) else {
-    expect shrink(page, piece_size) fails Mistake { .. }
+  model.Reading { items, sizes } = model.read(page) catch wrong {
+    expect mistake_in(page, piece_size) == Mistake { problem: wrong.problem, line: wrong.line }
     return
   }
 
   Shrunk { page: shrunk, savings } = shrink(page, piece_size)
-  reread = model.read(shrunk) else panic("the shrunk page has a mistake")
+  reread = model.read(shrunk)
   expect reread.items == items
   expect shrunk.size <= page.size
   expect savings.total().before == page.size and savings.total().after == shrunk.size
@@ -69,7 +79,7 @@ fn check_rules(page: [u8], piece_size: Size = max_piece_size) {
     :token(token) = item else continue
     if not shrunk[at..].starts_with(token) {
       expect shrunk[at] is ' ' | '\n'
-      expect model.read(concat([shrunk[..at], shrunk[at + 1..]]))?.items != items
+      expect items_of(concat([shrunk[..at], shrunk[at + 1..]])) != items
       at += 1
     }
 
@@ -86,6 +96,20 @@ test "the rules hold of a damaged sample" (position: u16, new_byte: u8?) {
   at = Int(position) % page.size
   if new_byte is some(byte) { page[at] = byte } else { page.truncate(at) }
   check_rules(page)
+}
+
+test "the rules hold wherever the sample is cut short" {
+  for size in 0..sample.size { check_rules(sample[..size], 100) }
+}
+
+// Between them, these make each problem that has a line, apart from nesting too deep.
+const slips = "<! <!- </ </b < ' \" ( ) ] \{ } @a"
+
+test "the rules hold with a slip at the end of any line of the sample" {
+  slip = each(slips.words().list())
+  for at, byte in sample {
+    if byte == '\n' { check_rules(concat([sample[..at], slip, sample[at..]]), 100) }
+  }
 }
 
 // Each lexer table, with what goes around some input for it, and the fragments that it cares about.
@@ -139,8 +163,17 @@ test "the rules hold of generated pages" (first: Setting, second: Setting, piece
   }
 }
 
+test "the rules hold of generated pages with a slip" (setting: Setting, piece_size: u8) {
+  for _ in 0..10 {
+    content = any_content(setting, 1) + sim.one_of(slips.words().list()) + any_content(setting, 1)
+    lines = sim.one_of(["\n", "\r\n", "\r", "<!--\n-->", "<pre>\n</pre>"]).repeat(Sim.below(40))
+    check_rules("{lines}{setting.opening}{content}{setting.closing}", Int(piece_size) + 1)
+  }
+}
+
 test "the rules hold at the limit of nesting" {
   depth = each(255, 256, 257)
+  check_rules("<script>" + "[\n".repeat(depth) + "]".repeat(depth) + "</script>")
   check_rules("<script>" + "( ".repeat(depth) + ")\n".repeat(depth) + "</script>")
   check_rules("<style>" + `@a { `.repeat(depth) + `} `.repeat(depth) + "</style>")
 }

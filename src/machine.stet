@@ -68,6 +68,14 @@ pub fn Machine.run(edit self, input: [u8], edit out: Output) -> Size fails Stopp
 
   claim if fails and old @is_reading() { has_mistake(old @page + input) }
 
+  // It stops at the first byte that shows the mistake.
+  claim if fails Stopped { at, .. } {
+    at < input.size
+      and if old @is_reading() {
+        not has_mistake(old @page + input[..at]) and has_mistake(old @page + input[..=at])
+      }
+  }
+
   claim never allocates
   claim never panics
 

@@ -16,10 +16,21 @@ pub spec fn reading_of(page: [u8]) -> [Mark]? { reader_after(page).final_marks()
 // Whether a mistake has shown by the end of these first bytes of a page.
 pub spec fn has_mistake(start: [u8]) -> Bool { reader_after(start).is_refused }
 
+// The line of the byte at which the first mistake shows, or none if none has shown yet.
+pub spec fn mistake_line(start: [u8]) -> Int? {
+  if start.is_empty() or not has_mistake(start) { return none }
+  earlier = start[..start.size - 1]
+  if has_mistake(earlier) { mistake_line(earlier) } else { line_after(earlier) }
+}
+
+pub spec fn line_after(start: [u8]) -> Int { 1 + start.count(byte => byte == '\n') }
+
 pub proof fn mistakes_stay(start: [u8], rest: [u8]) {
   decreases rest.size
   claim if has_mistake(start) {
-    has_mistake(start + rest) and reading_of(start + rest) is none
+    has_mistake(start + rest)
+      and reading_of(start + rest) is none
+      and mistake_line(start + rest) == mistake_line(start)
   }
 
   if rest.last() is some(byte) {

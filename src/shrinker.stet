@@ -1,7 +1,9 @@
 // Shrinks a page that arrives in pieces, and counts its lines and its savings on the way.
 import ./machine { Machine }
 import ./output { Output }
-import ./reading { has_mistake, kept_so_far, reading_of, shrinking_keeps_the_reading }
+import ./reading {
+  has_mistake, kept_so_far, line_after, mistake_line, reading_of, shrinking_keeps_the_reading,
+}
 import ./savings { Savings }
 import ./tokens { Problem }
 
@@ -19,6 +21,7 @@ pub type Shrinker {
   pub readonly written: ProofOnly<List<u8>> = proof_only([]),  // all of the output so far
 }
   claim @is_over or is_accounted_for(@machine, @savings, @written)
+  claim @is_over or @line == line_after(@machine.page)
 
 spec fn is_accounted_for(progress: Machine, counted: Savings, written: [u8]) -> Bool {
   progress.is_reading()
@@ -44,6 +47,7 @@ pub fn Shrinker.feed(edit self, piece: [u8], edit out: Output) fails Mistake {
   }
 
   claim if fails { has_mistake(old @page() + piece) }
+  claim if fails Mistake { line, .. } { line == mistake_line(old @page() + piece) }
   claim @is_over == fails
   claim never allocates
 
@@ -58,6 +62,10 @@ pub fn Shrinker.feed(edit self, piece: [u8], edit out: Output) fails Mistake {
     section = @machine.section()
     size_before = out.size
     count = @machine.run(piece[at..], edit out) catch stopped {
+      proof reading.mistakes_stay(
+        old @page() + piece[..=at + stopped.at],
+        piece[at + stopped.at + 1..],
+      )
       @is_over = true
       @line += count_lines(piece[..at + stopped.at])
       fail Mistake { problem: stopped.problem, line: @line }
@@ -79,6 +87,7 @@ pub fn Shrinker.finish(edit self, edit out: Output) fails Mistake {
 
   // A page is refused just when it has a mistake.
   claim succeeds == (reading_of(@page()) is not none)
+  claim if fails Mistake { line, .. } { line == mistake_line(@page()) }
 
   // The output has the same tokens, byte for byte, and the same spaces and statement endings.
   claim if succeeds { reading_of(@written) == reading_of(@page()) }

@@ -2,7 +2,7 @@
 //
 // Each mode has its own rows, so following a move into another mode is what switches tables.
 import ./grammar
-import ./tokens { Mode, Problem, Token }
+import ./tokens { Mode, Problem, Section, Token }
 
 part proofs/lexer_laws
 
@@ -37,6 +37,8 @@ const facts_table: [Facts; max_states] = all_facts()
 pub fn move(state: State, byte: u8) -> Move { move_table[state][byte] }
 
 pub fn facts(state: State) -> Facts { facts_table[state] }
+
+pub fn section(state: State) -> Section { facts(state).mode.section() }
 
 fn follow(state: grammar.State, byte: u8) -> (Role, grammar.State) {
   (extends, next) = {

@@ -3,7 +3,7 @@ import ./gaps { Gap }
 import ./lexer
 import ./nesting { Nesting }
 import ./output { Output }
-import ./reading { Reader, has_mistake, kept_so_far, reader_after, reading_of }
+import ./reading { Reader, has_mistake, is_in_one_section, kept_so_far, reader_after, reading_of }
 import ./tokens { Problem, Section }
 
 // All that has to be remembered of the page so far.
@@ -40,7 +40,7 @@ pub fn Machine.new() -> Machine {
   }
 }
 
-pub fn Machine.section(self) -> Section { lexer.facts(@state).mode.section() }
+pub fn Machine.section(self) -> Section { lexer.section(@state) }
 
 // How many of the bytes that were read may still have to be written.
 pub fn Machine.pending(self) -> Int { Int(@gap is not :empty) + Int(@held is not none) }
@@ -64,6 +64,7 @@ pub fn Machine.run(edit self, input: [u8], edit out: Output) -> Size fails Stopp
     @is_reading()
       and @page == old @page + input[..result]
       and has_kept(old @page, @page, old out.bytes(), out.bytes())
+      and is_in_one_section(old @page, input[..result])
   }
 
   claim if fails and old @is_reading() { has_mistake(old @page + input) }
@@ -87,6 +88,10 @@ pub fn Machine.run(edit self, input: [u8], edit out: Output) -> Size fails Stopp
       @is_reading() and has_kept(old @page, @page, old out.bytes(), out.bytes())
     }
 
+    invariant @section() == section
+    invariant if old @is_reading() { is_in_one_section(old @page, input[..at]) }
+
+    proof lexer.section_law(@state, byte)
     proof reading.one_more_byte(@page, byte)
     proof reading.mistakes_stay(@page + [byte], input[at + 1..])
     prove @page + [byte] + input[at + 1..] == old @page + input
@@ -119,6 +124,7 @@ inline fn Machine.step(edit self, byte: u8, edit out: Output) fails Problem {
   proved require @pending() < out.room()
   claim if succeeds { out.size + @pending() <= old out.size + old @pending() + 1 }
   claim @page == old @page + [byte]
+  claim if succeeds { @state == lexer.move(old @state, byte).next }
   claim if old @is_reading() { fails == reader.after(byte).is_refused }
   claim if succeeds and old @is_reading() { @is_at(reader.after(byte)) }
   claim if succeeds and old @is_reading() { out.bytes() == old out.bytes() + reader.kept(byte) }

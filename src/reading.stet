@@ -2,9 +2,9 @@
 import ./gaps { Gap, Meaning }
 import ./lexer { Move, State }
 import ./nesting { Nesting }
-import ./tokens { Token }
+import ./tokens { Section, Token }
 
-part proofs/same_reading
+part proofs/same_reading, proofs/same_sections
 
 // A token reads as what the gap before it means and its own kind, and then each of its bytes.
 // Strings and preformatted text are tokens too.
@@ -39,6 +39,24 @@ pub proof fn mistakes_stay(start: [u8], rest: [u8]) {
   }
 }
 
+// All of a page's bytes that are in this kind of section, in order. A section runs from after its
+// opening tag to the end of its closing tag.
+pub spec fn bytes_in(section: Section, page: [u8]) -> [u8] {
+  last = page.last() else return []
+  earlier = page[..page.size - 1]
+  bytes_in(section, earlier) + if section_after(earlier) == section { [last] } else { [] }
+}
+
+// The section that the next byte would be in.
+pub spec fn section_after(start: [u8]) -> Section { reader_after(start).section() }
+
+// Whether all of `more` is in the section that it begins in.
+pub spec fn is_in_one_section(start: [u8], more: [u8]) -> Bool {
+  if more.is_empty() { return true }
+  earlier = more[..more.size - 1]
+  is_in_one_section(start, earlier) and section_after(start + earlier) == section_after(start)
+}
+
 // The page without its comments and its spare blanks.
 pub spec fn shrunk(page: [u8]) -> [u8] {
   reader = reader_after(page)
@@ -65,6 +83,8 @@ pub spec data Reader {
   is_refused: Bool = false,
   marks: List<Mark> = [],
 }
+
+spec fn Reader.section(self) -> Section { lexer.section(@state) }
 
 pub spec fn reader_after(page: [u8]) -> Reader { Reader {}.over(page) }
 

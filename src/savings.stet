@@ -1,5 +1,6 @@
 // The bytes that each kind of section had before and after, and the report that shows them.
 import unicode
+import ./reading { bytes_in }
 import ./tokens { Section }
 
 pub type Tally { pub readonly before: Size = 0, pub readonly after: Size = 0 }
@@ -8,6 +9,14 @@ pub type Savings { tallies: [Tally; 4] }
 
 pub spec fn Savings.adds_up_to(self, before: Int, after: Int) -> Bool {
   @tallies.sum(tally => tally.before) == before and @tallies.sum(tally => tally.after) == after
+}
+
+// Whether each kind of section's counts are its real sizes, in the page and in the output.
+pub spec fn Savings.is_true_of(self, page: [u8], written: [u8]) -> Bool {
+  every section: Section {
+    @of(section).before == bytes_in(section, page).size
+      and @of(section).after == bytes_in(section, written).size
+  }
 }
 
 pub fn Savings.new() -> Savings { Savings { tallies: [Tally {}; 4] } }

@@ -2,10 +2,11 @@
 import ./machine { Machine }
 import ./output { Output }
 import ./reading {
-  has_mistake, kept_so_far, line_after, mistake_line, reading_of, shrinking_keeps_the_reading,
+  bytes_in, has_mistake, kept_so_far, line_after, mistake_line, reading_of,
+  shrinking_keeps_the_reading,
 }
 import ./savings { Savings }
-import ./tokens { Problem }
+import ./tokens { Problem, Section }
 
 // A piece's output can begin with a gap and a held byte from earlier pieces.
 pub const max_piece_size = output.capacity - 2
@@ -28,6 +29,7 @@ spec fn is_accounted_for(progress: Machine, counted: Savings, written: [u8]) -> 
     and written == kept_so_far(progress.page)
     and written.size + progress.pending() <= progress.page.size
     and counted.adds_up_to(progress.page.size, written.size)
+    and counted.is_true_of(progress.page, written)
 }
 
 // All of the input so far.
@@ -59,6 +61,9 @@ pub fn Shrinker.feed(edit self, piece: [u8], edit out: Output) fails Mistake {
     // So the buffer always has room for the rest of the piece.
     invariant out.size + @machine.pending() <= at + 2
 
+    invariant @savings.is_true_of(@machine.page, kept_so_far(@machine.page))
+
+    spec start = @machine.page
     section = @machine.section()
     size_before = out.size
     count = @machine.run(piece[at..], edit out) catch stopped {
@@ -72,6 +77,7 @@ pub fn Shrinker.feed(edit self, piece: [u8], edit out: Output) fails Mistake {
     }
 
     @savings.add(section, count, out.size - size_before)
+    proof reading.counts_in_one_section(start, piece[at..at + count])
     at += count
   }
 
@@ -92,11 +98,20 @@ pub fn Shrinker.finish(edit self, edit out: Output) fails Mistake {
   // The output has the same tokens, byte for byte, and the same spaces and statement endings.
   claim if succeeds { reading_of(@written) == reading_of(@page()) }
 
-  // The page never gets larger.
-  claim if succeeds { @written.size <= @page().size }
+  // Preformatted text loses nothing.
+  claim if succeeds { bytes_in(:pre, @written) == bytes_in(:pre, @page()) }
 
-  // The totals are the real sizes.
+  // The page never gets larger, and nor does any kind of section.
+  claim if succeeds { @written.size <= @page().size }
+  claim if succeeds {
+    every section: Section {
+      bytes_in(section, @written).size <= bytes_in(section, @page()).size
+    }
+  }
+
+  // The totals are the real sizes, and so are each kind of section's.
   claim if succeeds { @savings.adds_up_to(@page().size, @written.size) }
+  claim if succeeds { @savings.is_true_of(@page(), @written) }
   claim never allocates
 
   @is_over = true
@@ -105,6 +120,8 @@ pub fn Shrinker.finish(edit self, edit out: Output) fails Mistake {
   @savings.add(@machine.section(), 0, out.size)
   @written = proof_only(@written + out.bytes())
   proof shrinking_keeps_the_reading(@machine.page)
+  prove @written == reading.shrunk(@page())
+  proof reading.shrinking_keeps_the_sections(@machine.page)
 }
 
 simd fn count_lines(bytes: [u8]) -> Size { bytes.count(byte => byte == '\n') }

@@ -54,8 +54,16 @@ pub fn gaps_are_alike(state: State, byte: u8) -> Bool {
     and move(state, '\n') == Move { role: :line_break, next: blank }
 }
 
+// Only the token `>` changes the section, and preformatted text has no gaps or comments.
+pub fn section_fits(state: State, byte: u8) -> Bool {
+  Move { role, next } = move(state, byte)
+  if section(next) != section(state) { return byte == '>' and role is :start }
+  if section(state) is :pre { return role is :start | :extend }
+  byte != '>' or role is not :hold
+}
+
 fn is_lawful(state: State, byte: u8) -> Bool {
-  role_fits(state, byte) and gaps_are_alike(state, byte)
+  role_fits(state, byte) and gaps_are_alike(state, byte) and section_fits(state, byte)
 }
 
 // The build stops if `checked` doesn't meet this `where`.
@@ -73,6 +81,12 @@ proof fn law_at(area: Checked, state: State, byte: u8) {
 
 pub proof fn laws(state: State, byte: u8) {
   claim role_fits(state, byte) and gaps_are_alike(state, byte)
+
+  law_at(checked, state, byte)
+}
+
+pub proof fn section_law(state: State, byte: u8) {
+  claim section_fits(state, byte)
 
   law_at(checked, state, byte)
 }

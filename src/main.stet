@@ -2,9 +2,9 @@
 import cli
 import io
 import system
-import ./output { Output }
 import ./savings { Savings }
-import ./shrinker { Mistake, Shrinker }
+import ./shrinker { Mistake }
+import ./streaming
 
 // Strips the comments and the spare blanks from a fan page, and shows the bytes saved.
 data Options {
@@ -15,20 +15,6 @@ data Options {
 
 Options is cli.Cli {
   page as "PAGE", out as "-o --out FILE", quiet as "-q --quiet"
-}
-
-fn shrink(edit input: io.Reader, write: fn([u8]) fails io.Error) -> Savings {
-  var stream = Shrinker(), out = Output()
-  while input.fill(1) > 0 {
-    size = min(input.buffered().size, shrinker.max_piece_size)
-    stream.feed(input.buffered()[..size], edit out)
-    write(out.bytes())
-    input.skip(size)
-  }
-
-  stream.finish(edit out)
-  write(out.bytes())
-  stream.savings
 }
 
 fn would_replace(target: Path, page: io.File) -> Bool {
@@ -43,9 +29,12 @@ fn run(options: Options) {
     fail cli.invalid("shrink", "--out is the page itself, whose comments would be lost")
   }
 
-  var input = if page is some(file) { file.reader() } else { io.stdin() }
   var saved = Savings()
-  io.save_or_print(target, write => { saved = shrink(edit input, write) })
+  io.save_or_print(target, write => {
+    var input = if page is some(file) { file.reader() } else { io.stdin() }
+    saved = streaming.shrink(edit input, write).savings
+  })
+
   if not options.quiet { io.print_error(saved.report().trim_end()) }
 }
 

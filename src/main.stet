@@ -17,11 +17,27 @@ Options is cli.Cli {
   page as "PAGE", out as "-o --out FILE", quiet as "-q --quiet"
 }
 
+// Files are only changed by the one save in `run`.
+claim never uses files except [files.read, io.save_or_print]
+
 fn would_replace(target: Path, page: io.File) -> Bool {
   io.stat(target) is some(stat) and stat.kind is :file and stat.is_same_file(page.stat())
 }
 
 fn run(options: Options) {
+  claim io.save_or_print.calls.size <= 1
+  claim streaming.shrink.calls.size <= 1
+
+  // A file is only replaced once the whole page has been accepted.
+  claim before Disk.publish(_, _, _) { streaming.shrink returned _ }
+  claim if succeeds { streaming.shrink returned _ }
+
+  // The savings that are shown are this page's, and only once its output has been written.
+  claim before io.print_error(shown) {
+    io.save_or_print returned _
+      and any streaming.shrink returned outcome { shown == outcome.savings.report().trim_end() }
+  }
+
   source = options.page?.path()
   target = options.out?.path()
   page: io.File? = if source is some(path) { io.open(path) } else { io.open_stdin() }
@@ -44,6 +60,9 @@ fn report_mistake(mistake: Mistake) -> u8 {
 }
 
 fn main() -> u8 {
+  claim if run failed Mistake { .. } { result == 1 }
+  claim if run failed io.Error { .. } { result == 2 }
+
   run(cli.read<Options>("shrink")) catch failure {
     return match failure {
       Mistake(mistake) => report_mistake(mistake)

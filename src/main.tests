@@ -39,6 +39,23 @@ test "it reads standard input, and saves to a file" with scenarios {
   })
 }
 
+test "a page of many pieces is shrunk and counted whole" with scenarios {
+  report = """
+    section   before    after   saved
+    markup    87,000   78,000   9,000  10%
+    style     63,000   42,000  21,000  33%
+    script    69,000   39,000  30,000  43%
+    pre            0        0       0    -
+    total    219,000  159,000  60,000  27%
+
+    """
+  with_tool(() => {
+    write_file("long", page.repeat(3000))
+    expect run_command("long -o out") == CommandResult { stderr: report }
+    expect read_file("out") == shrunk_page.repeat(3000)
+  })
+}
+
 test "a page with a mistake is refused, and the old output stays" with scenarios {
   with_tool(() => {
     write_file("long", "word\n".repeat(20_000) + "<script>)")

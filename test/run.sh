@@ -38,8 +38,27 @@ cmp expected small
 printf '<script>(' | expect_exit 1 --out small
 cmp expected small
 
+# Much has been written by the time that this mistake shows. None of it may be left behind.
+mkdir site
+cp small site/index
+ln -s site/index shortcut
+{ yes word | head -n 100000; printf '<script>)'; } > broken
+for target in site/index shortcut site/new; do expect_exit 1 broken -o $target; done
+cmp expected site/index
+[ "$(ls -A site)" = index ]
+
+# Output that's lost is an error, with no savings to show.
+if [ -w /dev/full ]; then
+  code=0
+  "$PROGRAM" page > /dev/full 2> err || code=$?
+  [ $code = 2 ]
+  echo 'shrink: "standard output": the disk is full' | cmp - err
+fi
+
 ln -s page link
+ln page twin
 expect_exit 2 page -o link
+expect_exit 2 page -o twin
 expect_exit 2 -o page < page
 cmp original page
 

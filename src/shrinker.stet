@@ -52,6 +52,10 @@ pub fn Shrinker.feed(edit self, piece: [u8], edit out: Output) fails Mistake {
   claim if fails Mistake { line, .. } { line == mistake_line(old @page() + piece) }
   claim @is_over == fails
   claim never allocates
+  claim terminates
+
+  // Only a counter can overflow, which takes a page of 2^56 bytes.
+  claim never panics except [Savings.add, add_lines]
 
   out.clear()
   var at: Size = 0
@@ -72,7 +76,7 @@ pub fn Shrinker.feed(edit self, piece: [u8], edit out: Output) fails Mistake {
         piece[at + stopped.at + 1..],
       )
       @is_over = true
-      @line += count_lines(piece[..at + stopped.at])
+      add_lines(edit @line, piece[..at + stopped.at])
       fail Mistake { problem: stopped.problem, line: @line }
     }
 
@@ -81,7 +85,7 @@ pub fn Shrinker.feed(edit self, piece: [u8], edit out: Output) fails Mistake {
     at += count
   }
 
-  @line += count_lines(piece)
+  add_lines(edit @line, piece)
   @written = proof_only(@written + out.bytes())
 }
 
@@ -113,6 +117,8 @@ pub fn Shrinker.finish(edit self, edit out: Output) fails Mistake {
   claim if succeeds { @savings.adds_up_to(@page().size, @written.size) }
   claim if succeeds { @savings.is_true_of(@page(), @written) }
   claim never allocates
+  claim terminates
+  claim never panics except [Savings.add]
 
   @is_over = true
   out.clear()
@@ -123,5 +129,7 @@ pub fn Shrinker.finish(edit self, edit out: Output) fails Mistake {
   prove @written == reading.shrunk(@page())
   proof reading.shrinking_keeps_the_sections(@machine.page)
 }
+
+fn add_lines(edit line: Int, bytes: [u8]) { line += count_lines(bytes) }
 
 simd fn count_lines(bytes: [u8]) -> Size { bytes.count(byte => byte == '\n') }

@@ -32,6 +32,7 @@ pub fn shrink(edit input: io.Reader, write: fn([u8]) fails io.Error) -> Outcome
   // The reader's buffer grows to fit what it's asked for, so it's never asked for more than a
   // piece.
   claim before io.Reader.fill(_, wanted) { wanted <= shrinker.max_piece_size }
+  claim never panics except [Savings.add, shrinker.add_lines]
 
   var stream = Shrinker(), out = Output(), sent: ProofOnly<List<u8>> = proof_only([])
   while input.fill(1) > 0 {

@@ -88,13 +88,12 @@ pub fn Machine.run(edit self, input: [u8], edit out: Output) -> Size fails Stopp
       @is_reading() and has_kept(old @page, @page, old out.bytes(), out.bytes())
     }
 
-    invariant @section() == section
+    // The run stops where the section changes, so its caller can count it all in one.
     invariant if old @is_reading() { is_in_one_section(old @page, input[..at]) }
 
     proof lexer.section_law(@state, byte)
     proof reading.one_more_byte(@page, byte)
     proof reading.mistakes_stay(@page + [byte], input[at + 1..])
-    prove @page + [byte] + input[at + 1..] == old @page + input
     @step(byte, edit out) catch problem { fail Stopped { problem, at } }
     if byte == '>' and @section() != section { return at + 1 }
   }

@@ -86,7 +86,6 @@ proof fn steps_with_a_byte_held(reader: Reader, echo: Reader, first: u8, byte: u
   holding = echo.over(released)
   echoes_first_bytes(reader, echo, first, state, Move { role: :hold, next: reader.state })
   prove holding.released(state) == reader.released(state)
-  if move.role is :extend { prove holding.after(byte) == reader.after(byte) }
 }
 
 proof fn stays_in_step(page: [u8]) {

@@ -22,8 +22,6 @@ proof fn steps_within_section(reader: Reader, byte: u8) {
   claim if reader.section() is :pre { kept == [byte] }
 
   lexer.section_law(reader.state, byte)
-  unfold reader.after(byte)
-  unfold reader.kept(byte)
 }
 
 proof fn stays_within_section(page: [u8]) {
@@ -32,7 +30,6 @@ proof fn stays_within_section(page: [u8]) {
 
   if page.last() is some(byte) {
     earlier = page[..page.size - 1]
-    prove reader_after(page) == reader_after(earlier).after(byte)
     stays_within_section(earlier)
     steps_within_section(reader_after(earlier), byte)
   }
@@ -52,10 +49,7 @@ proof fn only_an_angle_ends_a_section(start: [u8], more: [u8]) {
   if more.last() is some(byte) {
     earlier = more[..more.size - 1]
     only_an_angle_ends_a_section(start, earlier)
-    one_more_byte(start + earlier, byte)
-    prove start + earlier + [byte] == start + more
     lexer.section_law(reader_after(start + earlier).state, byte)
-    unfold reader_after(start + earlier).after(byte)
   }
 }
 
@@ -75,7 +69,6 @@ proof fn adds_to_one_section(start: [u8], more: [u8]) {
   if more.last() is some(byte) {
     earlier = more[..more.size - 1]
     adds_to_one_section(start, earlier)
-    prove (start + more)[..start.size + more.size - 1] == start + earlier
   }
 }
 
@@ -85,6 +78,8 @@ proof fn writes_to_the_same_section(page: [u8], bytes: [u8]) {
 
   stays_in_step(page)
   stays_within_section(page)
+
+  // The output so far ends in the section that the page so far does.
   prove section_after(kept_so_far(page)) == section_after(page)
   only_an_angle_ends_a_section(kept_so_far(page), bytes)
   adds_to_one_section(kept_so_far(page), bytes)
@@ -96,10 +91,7 @@ proof fn one_more_byte_in(page: [u8], byte: u8) {
   claim adds_to(section_after(page), page, [byte])
   claim adds_to(section_after(page), kept_so_far(page), reader_after(page).kept(byte))
 
-  mistakes_stay(page, [byte])
-  one_more_byte(page, byte)
   stays_within_section(page)
-  steps_within_section(reader_after(page), byte)
   writes_to_the_same_section(page, reader_after(page).kept(byte))
 }
 
@@ -112,8 +104,6 @@ pub proof fn counts_in_one_section(start: [u8], more: [u8]) {
 
   if more.last() is some(byte) {
     earlier = more[..more.size - 1]
-    prove start + earlier + [byte] == start + more
-    one_more_byte(start + earlier, byte)
     one_more_byte_in(start + earlier, byte)
     counts_in_one_section(start, earlier)
   }
@@ -140,8 +130,6 @@ proof fn no_section_gets_ahead(page: [u8]) {
 
   if page.last() is some(byte) {
     earlier = page[..page.size - 1]
-    prove earlier + [byte] == page
-    one_more_byte(earlier, byte)
     one_more_byte_in(earlier, byte)
     no_section_gets_ahead(earlier)
     stays_within_section(earlier)
@@ -159,7 +147,6 @@ pub proof fn shrinking_keeps_the_sections(page: [u8]) {
   claim bytes_in(:pre, shrunk(page)) == bytes_in(:pre, page)
 
   reader = reader_after(page)
-  stays_within_section(page)
   no_section_gets_ahead(page)
   writes_to_the_same_section(page, reader.released_bytes(reader.state))
 }

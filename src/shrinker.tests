@@ -1,5 +1,6 @@
 import sim
 import ./model
+import ./routes
 import ./tokens { Section }
 
 data Shrunk { page: List<u8>, savings: Savings }
@@ -137,6 +138,30 @@ test "the rules hold of every byte in every table" {
   for number in 0..256 {
     byte = u8(number)
     check_rules(concat([setting.opening, ['a', ' ', byte, ' ', byte, '\n', '='], setting.closing]))
+  }
+}
+
+// The proofs take the tables as they are, so it's this test that holds each entry to FORMAT.md.
+test "the rules hold of every byte in every state, with or without a gap before it" {
+  set_time_limit(120s)
+  gap = each("", " ")
+  endings = routes.endings()
+  for _, start in routes.starts() {
+    check_rules(start)
+    for byte in 0..256 {
+      page = concat([start, gap, [u8(byte)]])
+      check_rules(concat([page, endings[routes.state_after(page)]]))
+    }
+  }
+}
+
+// An operator that's missing from the tables has no state for the test above to start from.
+test "the rules hold of any two bytes of an operator, and a third after a gap" {
+  signs = "+-*/%=!<>&|"
+  for first in signs.chars {
+    for second in signs.chars {
+      for third in signs.chars { check_rules("<script>{first}{second} {third}\na</script>") }
+    }
   }
 }
 

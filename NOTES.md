@@ -17,5 +17,5 @@
 - Shrinking a page that's already shrunk changes nothing.
 - A section's bytes are counted from after its opening tag to the end of its closing tag. The opening tag counts as markup.
 - Percentages are rounded down, and a kind of section that the page doesn't have shows `-`.
-- A mistake's line is the one where it's noticed, counting LFs. So a bracket that's left open is reported at its section's closing tag.
+- A mistake's line is the one where it's noticed, counting LFs. So a bracket that's left open is reported at its section's closing tag. A page that just stops too soon is reported "at the end of the page", with no line.
 - A refused page gets no report of savings.

@@ -20,27 +20,37 @@ With no page it reads standard input, and with no `-o` it writes to standard out
     $ echo '<script> a = b + +c /* why */ </script>' | tmp/shrink -q
     <script>a=b+ +c</script>
 
-It exits with 1 if the page has a mistake, and with 2 for a wrong option or a file that can't be read or written. A file named by `-o` is replaced whole or not at all, and can't be the page itself. Standard output may already have a part of a page that's then refused.
+It exits with 1 if the page has a mistake, and with 2 for a wrong option or a file that can't be read or written. A file named by `-o` is replaced whole or not at all, and can't be the page itself. That's only noticed if the page is named or redirected by `<`, so `cat page | shrink -o page` does replace it. Standard output may already have a part of a page that's then refused.
 
 It has been measured at about 150 MB a second, in about 1 MB of memory, on pages of up to 5 GB.
 
 ## What's proved
-These hold for every page, wherever it's cut into pieces. The claims are on `feed` and `finish` in src/shrinker.stet.
-- The output reads as the same tokens, byte for byte, with the same spaces and statement endings between them. Strings and preformatted text are tokens too.
-- A page is refused just when it can't be read.
-- The output is never larger than the page.
-- The sections' counts add up to the real sizes of the page and of the output.
-- Apart from reading, writing and the report, shrinking allocates no memory, and its loop over the bytes can't crash.
+These hold for every page, however its reads are cut, as long as nothing changes it meanwhile. They run from the bytes that the input holds to the bytes that are handed to the writer (`shrink` in src/streaming.stet).
+- The output reads as the same tokens, byte for byte, with the same spaces and statement endings between them. Strings are tokens too, and preformatted text loses no byte.
+- The output is never larger than the page, and nor is any kind of section.
+- The counts for each kind of section are its real sizes in the page and in the output, and they add up to the real totals.
+- A page is refused just when it has a mistake, unless reading or writing fails first. The line that's given is that of the byte where the first mistake shows.
+- No page can crash the shrinking, apart from the counters below, and the work on each piece ends and allocates no memory. The reader is never asked for more than a piece at once.
 
-"Reads" there means by the program's own lexer tables, nesting stack and gap rules (src/reading.stet). The proof rests on a few laws of those tables, which each build checks for every entry.
+These hold of the command (src/main.stet).
+- It changes files only by one save, which replaces a file only once the whole page has been accepted.
+- The savings that it shows are those counts, and it shows them only once the save or the printing has succeeded.
+- It exits with 1 when it refuses a page, and with 2 when reading or writing fails.
+
+### Where the proofs stop
+- "Reads", "section" and "mistake" mean by the program's own lexer tables, nesting stack and gap rules (src/reading.stet). The proofs rest on a few laws of those tables, which each build checks for every entry.
+- "Handed to the writer" means passed to `send` in src/streaming.stet. That those bytes, and no others, reach the file or standard output is only tested.
+- They take the standard library's claims as given, such as those of its reader.
 
 ## What's only tested
-- That those tables and rules are FORMAT.md's, such as where a string or a statement ends. Generated and damaged pages are compared with a separate plain reader, src/model.tests.
-- That no comment or spare blank is left.
-- Which section a byte is counted in, the report's text, and a mistake's message and line.
-- Reading and writing files, including crashes and two runs at once. The whole program's memory is measured by hand.
+- That those tables and rules are FORMAT.md's, such as where a string, a statement or a section ends. Every byte in every state of the lexer is compared with a separate plain reader, src/model.tests, and so are generated, damaged and truncated pages. That compares their tokens, each section's counts, and a mistake's problem and line.
+- That no comment or spare blank is left, and that a second shrinking changes nothing.
+- Which problem a mistake is said to be, and the text of the messages and of the report, with its subtractions and percentages.
+- The whole command's memory. test/memory.sh compares its peak on pages of about 1 MB and 120 MB, through files and pipes, so it would miss growth of under 4 MB. It's skipped without GNU time.
+- That the files it opens are the ones that were named, that `-o` isn't the page, and that a save is whole or not at all, through crashes and two runs at once.
 
-The counters are checked for overflow at run time, which takes a page of 2^56 bytes.
+## What's checked at run time
+The counters are checked for overflow, which takes a page of 2^56 bytes. The limits in package.stet keep it to the page and the file that `-o` names.
 
 ## Where things are
 | In src/ | Its job |
@@ -51,5 +61,6 @@ The counters are checked for overflow at run time, which takes a page of 2^56 by
 | nesting.stet, gaps.stet | The bounded stack, and what a gap means |
 | machine.stet, output.stet | The loop over the bytes, and its fixed buffer |
 | shrinker.stet, savings.stet | A whole page, its lines and its savings |
+| streaming.stet | The loop that reads the pieces and writes them out |
 | reading.stet, proofs/ | What a page reads as, and why shrinking keeps that |
 | main.stet | The command |

@@ -89,6 +89,7 @@ pub fn Machine.run(edit self, input: [u8], edit out: Output) -> Size fails Stopp
     }
 
     // The run stops where the section changes, so its caller can count it all in one.
+    invariant @section() == section
     invariant if old @is_reading() { is_in_one_section(old @page, input[..at]) }
 
     proof lexer.section_law(@state, byte)

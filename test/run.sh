@@ -62,6 +62,16 @@ expect_exit 2 page -o twin
 expect_exit 2 -o page < page
 cmp original page
 
+# Standard output can be the page too, and a refused page mustn't be written over.
+{ yes 'two  words' | head -n 100000; printf '<script>)'; } > draft
+cp draft mine
+"$PROGRAM" mine 1<> mine 2> err || true
+cmp draft mine
+
+# Standard input is still the page when some of it has been read.
+{ read -r first_line; expect_exit 2 -o page; } < page
+cmp original page
+
 expect_exit 2 missing
 expect_exit 0 --help
 grep -q usage out

@@ -1,0 +1,65 @@
+#!/bin/sh
+# Tries every way for a file to come in with every way for the output to reach a file. If those are
+# one file, the run has to be refused and leave it as it was. If they're two, it has to work.
+set -eu
+
+# A run that reads its own output would never end, so no file may grow past 100 blocks.
+ulimit -f 100
+
+# Each of these runs the command that follows it, with `page` as its input.
+named() { "$@" page; }
+named_by_link() { "$@" page.link; }
+named_by_twin() { "$@" page.twin; }
+named_as_stdin() { "$@" /dev/stdin < page; }
+named_as_descriptor() { "$@" /dev/fd/3 3< page; }
+redirected() { "$@" < page; }
+redirected_with_dash() { "$@" - < page; }
+open_for_writing() { "$@" <> page; }
+partly_read() { { read -r first_line; "$@"; } < page; }
+
+# Each of these runs the program, with its output going to the file `target`.
+saved() { "$PROGRAM" -o $target "$@"; }
+saved_by_link() { "$PROGRAM" -o $target.link "$@"; }
+saved_as_stdout() { "$PROGRAM" -o /dev/stdout "$@" >> $target; }
+appended() { "$PROGRAM" "$@" >> $target; }
+appended_by_twin() { "$PROGRAM" "$@" >> $target.twin; }
+written_in_place() { "$PROGRAM" "$@" 1<> $target; }
+
+printf '\n<b>  a </b> <!-- my only copy -->\n' > original
+printf '<b> a </b>' > expected
+ln -s page page.link
+ln -s other other.link
+
+expect_run() {
+  target=$1 expected_code=$2
+  rm -f page other
+  cp original page
+  : > other
+  ln -f page page.twin
+  ln -f other other.twin
+  code=0
+  $way_in $way_out 2> err || code=$?
+  [ $code = "$expected_code" ] || complain "exit code $code"
+  cmp -s original page || complain "the page has changed"
+}
+
+complain() {
+  echo "$way_in, $way_out to $target: $1"
+  failed=1
+}
+
+failed=0
+for way_in in named named_by_link named_by_twin named_as_stdin named_as_descriptor redirected \
+    redirected_with_dash open_for_writing partly_read; do
+  for way_out in saved saved_by_link saved_as_stdout appended appended_by_twin written_in_place; do
+    expect_run page 2
+    grep -q 'is the page itself' err || complain "the reason isn't given"
+    expect_run other 0
+    cmp -s expected other || complain "the output is wrong"
+  done
+done
+
+# A terminal or a device may be both the input and the output, since no page is kept there.
+"$PROGRAM" -q < /dev/null > /dev/null
+
+exit $failed

@@ -20,7 +20,11 @@ With no page it reads standard input, and with no `-o` it writes to standard out
     $ echo '<script> a = b + +c /* why */ </script>' | tmp/shrink -q
     <script>a=b+ +c</script>
 
-It exits with 1 if the page has a mistake, and with 2 for a wrong option or a file that can't be read or written. A file named by `-o` is replaced whole or not at all, and can't be the page itself. That's only noticed if the page is named or redirected by `<`, so `cat page | shrink -o page` does replace it. Standard output may already have a part of a page that's then refused.
+It exits with 1 if the page has a mistake, and with 2 for a wrong option or a file that can't be read or written. A file named by `-o` is replaced whole or not at all. Standard output may already have a part of a page that's then refused.
+
+It refuses to write onto the page itself, by `-o` or by standard output. There are two cases where it can't save the page:
+- `shrink page > page` is refused too late, since the shell has emptied the file by then.
+- `cat page | shrink -o page` replaces the page, since a pipe doesn't say where its bytes came from.
 
 It has been measured at about 150 MB a second, in about 1 MB of memory, on pages of up to 5 GB.
 
@@ -47,10 +51,10 @@ These hold of the command (src/main.stet).
 - That no comment or spare blank is left, and that a second shrinking changes nothing.
 - Which problem a mistake is said to be, and the text of the messages and of the report, with its subtractions and percentages.
 - The whole command's memory. test/memory.sh compares its peak on pages of about 1 MB and 120 MB, through files and pipes, so it would miss growth of under 4 MB. It's skipped without GNU time.
-- That the files it opens are the ones that were named, that `-o` isn't the page, and that a save is whole or not at all, through crashes and two runs at once.
+- That the files it opens are the ones that were named, that the output isn't the page, and that a save is whole or not at all, through crashes and two runs at once.
 
 ## What's checked at run time
-The counters are checked for overflow, which takes a page of 2^56 bytes. The limits in package.stet keep it to the page and the file that `-o` names.
+The counters are checked for overflow, which takes a page of 2^56 bytes. The limits in package.stet keep it to the page, the file that `-o` names and the standard streams.
 
 ## Where things are
 | In src/ | Its job |

@@ -20,8 +20,17 @@ Options is cli.Cli {
 // Files are only changed by the one save in `run`.
 claim never uses files except [files.read, io.save_or_print]
 
-fn would_replace(target: Path, page: io.File) -> Bool {
-  io.stat(target) is some(stat) and stat.kind is :file and stat.is_same_file(page.stat())
+// Whether the output would land on the page. Where either is none, a standard stream stands for it,
+// and the shell may have joined that to any file.
+fn would_overwrite(page: io.File?, target: Path?) -> Bool {
+  source: io.Stat? = if page is some(file) { file.stat() } else { stat_stream("/dev/stdin") }
+  sink = if target is some(path) { io.stat(path) } else { stat_stream("/dev/stdout") }
+  source is some(from) and sink is some(to) and to.kind is :file and to.is_same_file(from)
+}
+
+// A stream still works if its file is in a folder that this program can't reach by name.
+fn stat_stream(name: Path) -> io.Stat? {
+  io.stat(name) catch io.Error { reason: :denied, .. } { none }
 }
 
 fn run(options: Options) {
@@ -41,8 +50,9 @@ fn run(options: Options) {
   source = options.page?.path()
   target = options.out?.path()
   page: io.File? = if source is some(path) { io.open(path) } else { io.open_stdin() }
-  if page is some(file) and target is some(path) and would_replace(path, file) {
-    fail cli.invalid("shrink", "--out is the page itself, whose comments would be lost")
+  if would_overwrite(page, target) {
+    culprit: LogLine = if target is none { "standard output" } else { "--out" }
+    fail cli.invalid("shrink", "{culprit} is the page itself, whose comments would be lost")
   }
 
   var saved = Savings()

@@ -65,7 +65,10 @@ cmp original page
 # Standard output can be the page too, and a refused page mustn't be written over.
 { yes 'two  words' | head -n 100000; printf '<script>)'; } > draft
 cp draft mine
-"$PROGRAM" mine 1<> mine 2> err || true
+code=0
+"$PROGRAM" mine 1<> mine 2> err || code=$?
+[ $code = 2 ]
+grep -q '^shrink: standard output is the page itself' err
 cmp draft mine
 
 # Standard input is still the page when some of it has been read.

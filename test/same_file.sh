@@ -62,4 +62,14 @@ done
 # A terminal or a device may be both the input and the output, since no page is kept there.
 "$PROGRAM" -q < /dev/null > /dev/null
 
+# Standard output works even if its file's path is too long to be looked up.
+(
+  long_name=$(printf '%0200d' 0)
+  top=$PWD
+  trap 'rm -rf "$top/$long_name"' EXIT
+  for depth in $(seq 25); do mkdir $long_name; cd -P $long_name; done
+  "$PROGRAM" -q "$top/page" > out 2> err
+  cmp "$top/expected" out
+)
+
 exit $failed

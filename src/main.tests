@@ -1,4 +1,6 @@
 // These tests run the real main on a simulated machine.
+import sim
+import tasks
 import server/scenarios {
   CommandResult, check_all_or_nothing, check_concurrent, read_file, run_command, write_file,
 }
@@ -112,6 +114,33 @@ test "the original page is never overwritten" with scenarios {
     result = run_command("page -o ./page")
     expect result.exit_code == 2 and result.stderr.contains("--out is the page itself")
     expect read_file("page") == page
+  })
+}
+
+test "a page that's saved during a run is shrunk as one version, or not at all" with scenarios {
+  with_tool(() => {
+    // Each version takes several reads.
+    first = "a  ".repeat(5000)
+    second = "b  ".repeat(each(2000, 5000, 8000))
+    write_file("page", first)
+    operation = each(1..=30)
+    (result, save) = sim.pause_at_file_operation(
+      operation,
+      1m,
+      () => run_command("page -q -o out"),
+      _ => {
+        _ = tasks.sleep(1s)
+        write_file("page", second)
+      },
+    )
+
+    if operation == 30 { expect save is none }  // So no operation was left out.
+    out = read_file("out") else panic("the output is never removed")
+    if result.exit_code == 0 {
+      expect [first, second].any(version => out.words().list() == version.words().list())
+    } else {
+      expect save is not none and result.exit_code == 2 and out == "old"
+    }
   })
 }
 

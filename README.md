@@ -20,7 +20,7 @@ With no page it reads standard input, and with no `-o` it writes to standard out
     $ echo '<script> a = b + +c /* why */ </script>' | tmp/shrink -q
     <script>a=b+ +c</script>
 
-It exits with 1 if the page has a mistake, and with 2 for a wrong option or a file that can't be read or written. A file named by `-o` is replaced whole or not at all. Standard output may already have a part of a page that's then refused.
+It exits with 1 if the page has a mistake, and with 2 for a wrong option, a file that can't be read or written, or a page that changes while it's being read. A file named by `-o` is replaced whole or not at all. Standard output may already have a part of a page that's then refused.
 
 It refuses to write onto the page itself, by `-o` or by standard output. There are two cases where it can't save the page:
 - `shrink page > page` is refused too late, since the shell has emptied the file by then.
@@ -51,6 +51,7 @@ These hold of the command (src/main.stet).
 - That no comment or spare blank is left, and that a second shrinking changes nothing.
 - Which problem a mistake is said to be, and the text of the messages and of the report, with its subtractions and percentages.
 - The whole command's memory. test/memory.sh compares its peak on pages of about 1 MB and 120 MB, through files and pipes, so it would miss growth of under 4 MB. It's skipped without GNU time.
+- That a page which changes during a run is noticed. That goes by its file's size and time, so it misses a change that keeps both, or one behind a pipe.
 - That the files it opens are the ones that were named, that the output isn't the page, and that a save is whole or not at all, through crashes and two runs at once.
 
 ## What's checked at run time

@@ -20,12 +20,16 @@ Options is cli.Cli {
 // Files are only changed by the one save in `run`.
 claim never uses files except [files.read, io.save_or_print]
 
-// Whether the output would land on the page. Where either is none, a standard stream stands for it,
-// and the shell may have joined that to any file.
-fn would_overwrite(page: io.File?, target: Path?) -> Bool {
-  source: io.Stat? = if page is some(file) { file.stat() } else { stat_stream("/dev/stdin") }
-  sink = if target is some(path) { io.stat(path) } else { stat_stream("/dev/stdout") }
-  source is some(from) and sink is some(to) and to.kind is :file and to.is_same_file(from)
+// Describes the file that holds the page, or returns none for a pipe, a terminal or the like.
+// Standard input can be a file even if it has to be read in order.
+fn stat_page(page: io.File?) -> io.Stat? {
+  stat = if page is some(file) { file.stat() } else { try stat_stream("/dev/stdin") }
+  if stat.kind is :file { stat } else { none }
+}
+
+fn would_overwrite(original: io.Stat, target: Path?) -> Bool {
+  stat = if target is some(path) { io.stat(path) } else { stat_stream("/dev/stdout") }
+  stat is some(destination) and destination.is_same_file(original)
 }
 
 // A stream still works if its file is in a folder that this program can't reach by name.
@@ -50,7 +54,8 @@ fn run(options: Options) {
   source = options.page?.path()
   target = options.out?.path()
   page: io.File? = if source is some(path) { io.open(path) } else { io.open_stdin() }
-  if would_overwrite(page, target) {
+  original = stat_page(page)
+  if original is some(stat) and would_overwrite(stat, target) {
     culprit: LogLine = if target is none { "standard output" } else { "--out" }
     fail cli.invalid("shrink", "{culprit} is the page itself, whose comments would be lost")
   }
@@ -59,6 +64,9 @@ fn run(options: Options) {
   io.save_or_print(target, write => {
     var input = if page is some(file) { file.reader() } else { io.stdin() }
     saved = streaming.shrink(edit input, write).savings
+
+    // A page that was saved meanwhile may have been read as a mixture of two versions.
+    if stat_page(page) != original { fail io.Error { path: input.name, reason: :changed } }
   })
 
   if not options.quiet { io.print_error(saved.report().trim_end()) }

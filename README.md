@@ -37,9 +37,10 @@ These hold for every page, however its reads are cut, as long as nothing changes
 - No page can crash the shrinking, apart from the counters below, and the work on each piece ends and allocates no memory. The reader is never asked for more than a piece at once.
 
 These hold of the command (src/main.stet).
-- It changes files only by one save, which replaces a file only once the whole page has been accepted.
-- The savings that it shows are those counts, and it shows them only once the save or the printing has succeeded.
-- It exits with 1 when it refuses a page, and with 2 when reading or writing fails.
+- Apart from printing, it changes files only by one save, which replaces a file only once the whole page has been accepted.
+- The savings that it shows are those counts. It shows them just when the save or the printing has succeeded, unless `-q` is given.
+- Apart from its answers to the command line, such as `--help`, it only exits with 0 once the page has been accepted and its output written.
+- It exits with 1 when it refuses a page for a mistake, and with 2 when it stops because reading or writing failed.
 
 ### Where the proofs stop
 - "Reads", "section" and "mistake" mean by the program's own lexer tables, nesting stack and gap rules (src/reading.stet). The proofs rest on a few laws of those tables, which each build checks for every entry.

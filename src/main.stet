@@ -43,7 +43,10 @@ fn run(options: Options) {
 
   // A file is only replaced once the whole page has been accepted.
   claim before Disk.publish(_, _, _) { streaming.shrink returned _ }
-  claim if succeeds { streaming.shrink returned _ }
+
+  // A run only succeeds if the page was accepted and its output was written.
+  claim if succeeds { streaming.shrink returned _ and io.save_or_print returned _ }
+  claim if succeeds and not options.quiet { io.print_error called }
 
   // The savings that are shown are this page's, and only once its output has been written.
   claim before io.print_error(shown) {
@@ -78,6 +81,8 @@ fn report_mistake(mistake: Mistake) -> u8 {
 }
 
 fn main() -> u8 {
+  // `cli.report` shows the help, or what's wrong with the command line.
+  claim if result == 0 { run returned _ or cli.report returned 0 }
   claim if run failed Mistake { .. } { result == 1 }
   claim if run failed io.Error { .. } { result == 2 }
 

@@ -1,7 +1,7 @@
 # shrink
 Makes a fan page small enough for a free host. It strips the comments and the spare blanks from a page's markup, styles and scripts, and keeps the gaps and line breaks that carry meaning.
 
-[FORMAT.md](FORMAT.md) describes the pages that it reads. They only look like HTML, so don't use it on real HTML or JavaScript.
+[FORMAT.md](FORMAT.md) describes the pages that it reads.
 
     stet build -o tmp/shrink
     tmp/shrink examples/moths.fan -o tmp/moths.fan
@@ -20,13 +20,18 @@ With no page it reads standard input, and with no `-o` it writes to standard out
     $ echo '<script> a = b + +c /* why */ </script>' | tmp/shrink -q
     <script>a=b+ +c</script>
 
-It exits with 1 if the page has a mistake, and with 2 for a wrong option, a file that can't be read or written, or a page that changes while it's being read. A file named by `-o` is replaced whole or not at all. Standard output may already have a part of a page that's then refused.
-
-It refuses to write onto the page itself, by `-o` or by standard output. There are two cases where it can't save the page:
-- `shrink page > page` is refused too late, since the shell has emptied the file by then.
-- `cat page | shrink -o page` replaces the page, since a pipe doesn't say where its bytes came from.
+It exits with 1 if the page has a mistake, and with 2 for a wrong option, a file that can't be read or written, or a page that changes while it's being read. A file named by `-o` is replaced whole or not at all. It refuses to write onto the page itself, by `-o` or by standard output.
 
 It has been measured at about 150 MB a second, in about 1 MB of memory, on pages of up to 5 GB.
+
+## Limits
+- Its pages only look like HTML, so don't use it on real HTML or JavaScript.
+- The report has a row for each kind of section, so two scripts share a row.
+- A page that's malformed, or nested more than 256 deep, is refused, since a guess at where a string or a statement ends could change it.
+- `-o` replaces its file even when the page comes from a pipe, which doesn't say where its bytes came from. So `cat page | shrink -o page` loses the page's comments, and `cat typo | shrink -o out` empties out.
+- Standard output doesn't wait until the whole page is accepted, so `shrink broken > out` leaves a part of a page there.
+- `shrink page > page` is refused too late, since the shell has emptied the file by then.
+- Ctrl-C leaves the old output whole, and a hidden `.NAME.….saving~` beside it until the next save to that name. Take care not to upload that.
 
 ## What's proved
 These hold for every page, however its reads are cut, as long as nothing changes it meanwhile. They run from the bytes that the input holds to the bytes that are handed to the writer (`shrink` in src/streaming.stet).

@@ -1,7 +1,8 @@
-// shrink [PAGE] [-o FILE] [-q]
+// shrink [PAGE] [-o FILE] [-q] [--allowance SIZE]
 import cli
 import io
 import system
+import ./allowance { Allowance }
 import ./savings { Savings }
 import ./shrinker { Mistake }
 import ./streaming
@@ -11,13 +12,14 @@ data Options {
   page: cli.FileOrDash?,  // the page to read, in place of standard input
   out: cli.File?,         // write to this file, in place of standard output
   quiet: Bool,            // don't show the bytes saved
+  allowance: Allowance?,  // say whether the result fits in this many bytes, as in 500K or 2M
 }
 
 Options is cli.Cli {
-  page as "PAGE", out as "-o --out FILE", quiet as "-q --quiet"
+  page as "PAGE", out as "-o --out FILE", quiet as "-q --quiet", allowance as "--allowance SIZE"
 }
 
-// Files are only changed by the one save in `run`.
+// Files are only changed by the one save in `shrink_page`.
 claim never uses files except [files.read, io.save_or_print]
 
 // Describes the file that holds the page, or returns none for a pipe, a terminal or the like.
@@ -37,7 +39,8 @@ fn stat_stream(name: Path) -> io.Stat? {
   io.stat(name) catch io.Error { reason: :denied, .. } { none }
 }
 
-fn run(options: Options) {
+// Returns the size of the shrunk page.
+fn shrink_page(options: Options) -> Size {
   claim io.save_or_print.calls.size <= 1
   claim streaming.shrink.calls.size <= 1
 
@@ -73,6 +76,16 @@ fn run(options: Options) {
   })
 
   if not options.quiet { io.print_error(saved.report().trim_end()) }
+  saved.total().after
+}
+
+// Returns whether the result is within the allowance, if there is one.
+fn run(options: Options) -> Bool {
+  total = shrink_page(options)
+  allowance = options.allowance else return true
+  fits = allowance.fits(total)
+  if not (fits and options.quiet) { io.print_error(allowance.verdict(total)) }
+  fits
 }
 
 fn report_mistake(mistake: Mistake) -> u8 {
@@ -82,11 +95,11 @@ fn report_mistake(mistake: Mistake) -> u8 {
 
 fn main() -> u8 {
   // `cli.report` shows the help, or what's wrong with the command line.
-  claim if result == 0 { run returned _ or cli.report returned 0 }
+  claim if result == 0 { run returned true or cli.report returned 0 }
   claim if run failed Mistake { .. } { result == 1 }
   claim if run failed io.Error { .. } { result == 2 }
 
-  run(cli.read<Options>("shrink")) catch failure {
+  fits = run(cli.read<Options>("shrink")) catch failure {
     return match failure {
       Mistake(mistake) => report_mistake(mistake)
       cli.Error(e) => cli.report(e)
@@ -94,5 +107,5 @@ fn main() -> u8 {
     }
   }
 
-  0
+  if fits { 0 } else { 3 }
 }

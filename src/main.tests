@@ -153,6 +153,42 @@ test "a missing page or a wrong option exits with 2" with scenarios {
   })
 }
 
+test "a page's allowance is compared with its shrunk size, after the report" with scenarios {
+  with_tool(() => {
+    report = run_command("page").stderr
+    expect run_command("page --allowance 53")
+      == CommandResult { stdout: shrunk_page, stderr: "{report}fits: 53 of 53 bytes, 0 to spare\n" }
+
+    expect run_command("page -o out --allowance 52")
+      == CommandResult { exit_code: 3, stderr: "{report}too big: 53 of 52 bytes, 1 over\n" }
+    expect read_file("out") == shrunk_page
+  })
+}
+
+test "-q only says that a page is too big" with scenarios {
+  with_tool(() => {
+    expect run_command("-q --allowance 0", input: " ") == CommandResult {}
+    expect run_command("out -q --allowance 2")
+      == CommandResult { exit_code: 3, stdout: "old", stderr: "too big: 3 of 2 bytes, 1 over\n" }
+  })
+}
+
+test "a refused page isn't compared with the allowance" with scenarios {
+  with_tool(() => {
+    expect run_command("-o out --allowance {each("0", "1M")}", input: "a <!x") == CommandResult {
+      exit_code: 1,
+      stderr: "shrink: line 1: a comment has to start with <!--\n",
+    }
+  })
+}
+
+test "an allowance that isn't a size exits with 2" with scenarios {
+  with_tool(() => {
+    result = run_command("--allowance {each("1.5M", "1000001M", "-1", "''", "")}", input: "a  b")
+    expect result.exit_code == 2 and result.stdout == "" and result.stderr.contains("--allowance")
+  })
+}
+
 test "whatever fails, the output is the old one or the new one" with scenarios {
   with_tool(() => check_all_or_nothing("page -q -o out"))
 }

@@ -33,22 +33,33 @@ pub fn Savings.total(self) -> Tally {
   claim @adds_up_to(result.before, result.after)
 
   var total = Tally {}
-  for tally in @tallies {
-    total.before += tally.before
-    total.after += tally.after
-  }
-
+  for tally in @tallies { total.add(tally) }
   total
 }
 
 pub fn Savings.report(self) -> Text {
-  var rows: List<List<Text>> = [["section", "before", "after", "saved"]]
-  for section in Section.all { rows.push(@of(section).row(section.name)) }
-  rows.push(@total().row("total"))
-  unicode.format_table(rows, [:left, :right, :right, :right, :right])
+  format_table("section", @section_rows() + [@total().row("total")])
 }
 
-fn Tally.row(self, title: Str) -> List<Text> {
+pub fn Savings.section_rows(self) -> List<List<Text>> {
+  Section.all.map(section => @of(section).row(section.name))
+}
+
+// Lays out rows that `Tally.row` made.
+pub fn format_table(heading: Str, rows: [List<Text>]) -> Text {
+  var lines: List<List<Text>> = [[heading, "before", "after", "saved"]]
+  lines.extend(rows)
+  unicode.format_table(lines, [:left, :right, :right, :right, :right])
+}
+
+pub fn Tally.unchanged(size: Size) -> Tally { Tally { before: size, after: size } }
+
+pub fn Tally.add(edit self, more: Tally) {
+  @before += more.before
+  @after += more.after
+}
+
+pub fn Tally.row(self, title: Str) -> List<Text> {
   saved = @before - @after
   percent = if @before == 0 { "-" } else { "{saved * 100 / @before}%" }
   [title, @before.with_commas(), @after.with_commas(), saved.with_commas(), percent]

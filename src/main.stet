@@ -1,15 +1,16 @@
-// shrink [PAGE] [-o FILE] [-q] [--allowance SIZE]
+// shrink [PAGE | SITE] [-o OUTPUT] [-q] [--allowance SIZE]
 import cli
 import io
 import system
 import ./allowance { Allowance }
 import ./savings { Savings }
 import ./shrinker { Mistake }
+import ./site { Mistakes, Site }
 import ./streaming
 
-// Strips the comments and the spare blanks from a fan page, and shows the bytes saved.
+// Strips the comments and the spare blanks from a fan page or a site, and shows the bytes saved.
 data Options {
-  page: cli.FileOrDash?,  // the page to read, in place of standard input
+  page: cli.FileOrDash?,  // the page or the site's folder to read, in place of standard input
   out: cli.File?,         // write to this file, in place of standard output
   quiet: Bool,            // don't show the bytes saved
   allowance: Allowance?,  // say whether the result fits in this many bytes, as in 500K or 2M
@@ -79,18 +80,47 @@ fn shrink_page(options: Options) -> Size {
   saved.total().after
 }
 
+// Returns the size of the shrunk site.
+fn shrink_site(source: Path, options: Options) -> Size {
+  if options.out is not none {
+    fail cli.invalid("shrink", "a site can only be measured so far")
+  }
+
+  saved = Site.open(source).measure()
+  if not options.quiet { io.write_stdout(saved.report()) }
+  saved.total().after
+}
+
+fn site_path(options: Options) -> Path? {
+  path = try options.page?.path()
+  if io.stat(path)?.kind == :folder { path } else { none }
+}
+
 // Returns whether the result is within the allowance, if there is one.
 fn run(options: Options) -> Bool {
-  total = shrink_page(options)
+  folder = site_path(options)
+  total = if folder is some(source) { shrink_site(source, options) } else { shrink_page(options) }
   allowance = options.allowance else return true
   fits = allowance.fits(total)
-  if not (fits and options.quiet) { io.print_error(allowance.verdict(total)) }
+  if not (fits and options.quiet) {
+    verdict = allowance.verdict(total)
+    if folder is none { io.print_error(verdict) } else { io.write_stdout("{verdict}\n") }
+  }
+
   fits
 }
 
-fn report_mistake(mistake: Mistake) -> u8 {
+fn describe(mistake: Mistake) -> Text {
   place = if mistake.line is some(line) { "line {line}" } else { "at the end of the page" }
-  io.report(1, system.unquoted_line("shrink: {place}: {mistake.problem.message}"))
+  "{place}: {mistake.problem.message}"
+}
+
+fn report_mistakes(mistakes: Mistakes) -> u8 {
+  for page in mistakes.pages {
+    Log.line(system.unquoted_line("shrink: {page.path}: {describe(page.mistake)}"))
+  }
+
+  1
 }
 
 fn main() -> u8 {
@@ -101,7 +131,8 @@ fn main() -> u8 {
 
   fits = run(cli.read<Options>("shrink")) catch failure {
     return match failure {
-      Mistake(mistake) => report_mistake(mistake)
+      Mistake(mistake) => io.report(1, system.unquoted_line("shrink: {describe(mistake)}"))
+      Mistakes(mistakes) => report_mistakes(mistakes)
       cli.Error(e) => cli.report(e)
       io.Error(e) => io.report(2, "shrink: {e}")
     }

@@ -1,8 +1,10 @@
 // These tests run the real main on a simulated machine.
+import file_details
 import sim
 import tasks
 import server/scenarios {
-  CommandResult, check_all_or_nothing, check_concurrent, read_file, run_command, write_file,
+  CommandResult, check_all_or_nothing, check_concurrent, main_host, read_file, run_command,
+  write_file,
 }
 
 const page = "<p> hi  </p>\n<style> a \{ b : c \} </style><script> x = 1 // one\n</script>\n"
@@ -195,4 +197,92 @@ test "whatever fails, the output is the old one or the new one" with scenarios {
 
 test "two runs with one output act as if one ran after the other" with scenarios {
   with_tool(() => check_concurrent("page -q -o out", "other -q -o out"))
+}
+
+fn write_files(folder: Str, files: [(Str, Str)]) {
+  for (path, contents) in files { write_file("{folder}/{path}", contents) }
+}
+
+fn write_moth_site() {
+  write_files("site", [
+    ("index.fan", "<h1>  Moths  </h1>\n<!-- hi -->\n<style> a \{ color : red } </style>\n"),
+    ("tour/MAY.FAN", "<script>\n  go( 1 ) // soon\n</script>\n<pre> \\o/ </pre>\n"),
+    ("pics/moth.gif", "GIF89a  <!x  " + "m".repeat(987)),
+    ("b.txt", "a  b"),
+    ("a.fan", "a   bc\n"),
+    (".draft.fan", "<!x"),
+    (".old/index.fan", "<pre>"),
+  ])
+}
+
+const moth_report = """
+  file           before  after  saved
+  pics/moth.gif   1,000  1,000      0   0%
+  index.fan          66     43     23  34%
+  tour/MAY.FAN       54     39     15  27%
+  a.fan               7      4      3  42%
+  b.txt               4      4      0   0%
+
+  section  before  after  saved
+  markup       61     40     21  34%
+  style        27     20      7  25%
+  script       28     15     13  46%
+  pre          11     11      0   0%
+  other     1,004  1,004      0   0%
+  total     1,131  1,090     41   3%
+
+  """
+
+test "a site is measured, and its report and verdict go to standard output" with scenarios {
+  with_tool(() => {
+    write_moth_site()
+    expect run_command("site") == CommandResult { stdout: moth_report }
+    expect run_command("site/ --allowance 1089") == CommandResult {
+      exit_code: 3,
+      stdout: "{moth_report}too big: 1,090 of 1,089 bytes, 1 over\n",
+    }
+
+    expect run_command("site -q --allowance 1090") == CommandResult {}
+  })
+}
+
+test "only a name that ends in .fan is a page" with scenarios {
+  with_tool(() => {
+    for name in ["a.Fan", "é.fan", "fan", "afan", "a.fans", "a.fan.gif", "b.fan/c", "éééx"] {
+      write_file("site/{name}", "<!x")
+    }
+
+    refused = run_command("site").stderr.lines().map(line => line.split(':').get(1))
+    expect refused == [some(" a.Fan"), some(" é.fan")]
+  })
+}
+
+test "every page with a mistake is named, in path order, with no report" with scenarios {
+  with_tool(() => {
+    write_files("site", [
+      ("tour/may.fan", "a\n<script>\nf(\n</script>"),
+      ("tour.fan", "<pre>"),
+      ("a.fan", "fine"),
+      ("my\nb.fan", "<!x"),
+    ])
+    expect run_command("site --allowance 0") == CommandResult {
+      exit_code: 1,
+      stderr: """
+        shrink: my\\x0ab.fan: line 1: a comment has to start with <!--
+        shrink: tour.fan: at the end of the page: a style, script or pre section is missing its closing tag
+        shrink: tour/may.fan: line 4: a bracket or an at-rule is still open at the end of its section
+
+        """,
+    }
+  })
+}
+
+test "a file that can't be read stops a site with 2" with scenarios {
+  with_tool(() => {
+    write_moth_site()
+    path = each("site/index.fan", "site/pics/moth.gif", "site/pics")
+    main_host().run_function(() => file_details.chmod(system.any_path(path), 0))
+    expect run_command("site --allowance 1M")
+      == CommandResult { exit_code: 2, stderr: "shrink: \"{path}\": access is denied\n" }
+  })
 }

@@ -1,0 +1,59 @@
+// A folder of pages and other files, which is only ever read.
+import io
+import ./listing { Listing }
+import ./savings { Savings }
+import ./shrinker { Mistake }
+import ./site_savings { SiteSavings }
+import ./streaming
+
+pub type Site { pub readonly folder: io.Folder, pub readonly listing: Listing }
+
+pub data RefusedPage { path: Text, mistake: Mistake }
+
+// Every page of a site that has a mistake, in path order.
+pub data Mistakes { pages: List<RefusedPage> }
+
+pub fn Site.open(path: Path) -> Site {
+  folder = io.Folder.open_to_read(path)
+  found = listing.list(folder)
+  Site { folder, listing: found }
+}
+
+fn is_page(path: Str) -> Bool { path.last_bytes(4).equals_no_case_ascii(".fan") }
+
+// Shrinks every page, and keeps only the counts.
+pub fn Site.measure(self) -> SiteSavings fails Mistakes | io.Error {
+  var saved = SiteSavings(), refused = List<RefusedPage>()
+  for entry in @listing.files {
+    if is_page(entry.name) {
+      page = @shrink_page(entry, _ => {}) catch Mistake(mistake) {
+        refused.push(RefusedPage { path: entry.name, mistake })
+        continue
+      }
+
+      saved.add_page(entry.name, page)
+    } else {
+      saved.add_other(entry.name, @folder.open(entry.name).size())
+    }
+  }
+
+  if not refused.is_empty() { fail Mistakes { pages: refused } }
+  saved
+}
+
+fn Site.shrink_page(self, entry: io.Entry, write: fn([u8]) fails io.Error) -> Savings {
+  file = @folder.open(entry.name)
+  var input = file.reader()
+  outcome = streaming.shrink(edit input, write) catch Mistake(mistake) {
+    // A mixture of two versions can have a mistake that neither of them has.
+    fail_if_changed(file, entry)
+    fail mistake
+  }
+
+  fail_if_changed(file, entry)
+  outcome.savings
+}
+
+fn fail_if_changed(file: io.File, listed: io.Entry) {
+  if file.stat() != listed.stat { fail file.error(:changed) }
+}

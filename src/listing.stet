@@ -2,7 +2,8 @@
 import io
 import system
 
-// Each entry is named by its path inside the folder, and both lists are in path order.
+// Each entry is named by its path inside the folder, and both lists are in path order. The
+// first of the `folders` is the folder itself, whose path is empty.
 pub data Listing { files: List<io.Entry> = [], folders: List<io.Entry> = [] }
 
 // Fails if the folder holds anything that's neither a file nor a folder.
@@ -13,7 +14,8 @@ pub fn list(folder: io.Folder) -> Listing {
   // A name that isn't UTF-8 is listed with escapes, which don't sort as its bytes do.
   entries.sort_by(entry => system.raw_name_bytes(entry.name))
 
-  var found = Listing {}
+  top = folder.stat() else fail folder.error("", :missing)
+  var found = Listing { folders: [io.Entry { name: "", stat: top }] }
   for entry in take entries {
     match entry.stat.kind {
       :file => found.files.push(entry)

@@ -12,7 +12,7 @@ test "whole paths are in the order of their bytes" {
   for path in reverse paths { Fs.files["site/{path}"] = [] }
   io.make_folders("site/empty")
   expect names(list_site().files) == paths
-  expect names(list_site().folders) == ["a", "b", "b/c", "empty"]
+  expect names(list_site().folders) == ["", "a", "b", "b/c", "empty"]
 }
 
 test "a name that isn't UTF-8 has its place by its bytes too" {
@@ -28,7 +28,7 @@ test "names that start with a dot are ignored, whatever they are and hold" {
   file_details.make_pipe("site/.old/pipe", 0o600)
   file_details.chmod("site/.old", 0)
   expect names(list_site().files) == ["c./g."]
-  expect names(list_site().folders) == ["c", "c."]
+  expect names(list_site().folders) == ["", "c", "c."]
 }
 
 test "a link is refused, wherever it leads" {

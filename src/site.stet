@@ -6,7 +6,7 @@ import ./shrinker { Mistake }
 import ./site_savings { SiteSavings }
 import ./streaming
 
-pub type Site { pub readonly folder: io.Folder, pub readonly listing: Listing }
+pub type Site { pub readonly path: Path, folder: io.Folder, pub readonly listing: Listing }
 
 pub data RefusedPage { path: Text, mistake: Mistake }
 
@@ -16,7 +16,7 @@ pub data Mistakes { pages: List<RefusedPage> }
 pub fn Site.open(path: Path) -> Site {
   folder = io.Folder.open_to_read(path)
   found = listing.list(folder)
-  Site { folder, listing: found }
+  Site { path, folder, listing: found }
 }
 
 fn is_page(path: Str) -> Bool { path.last_bytes(4).equals_no_case_ascii(".fan") }

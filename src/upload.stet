@@ -1,0 +1,48 @@
+// The output folder: what it may already hold, and how a site is written to it.
+import io
+import ./listing { Listing }
+import ./site { Site }
+
+pub table Objection | message: LogLine {
+  in_site           | "the output can't be the site's folder, or inside it"
+  holds_site        | "the site can't be inside the output folder"
+  stray_file        | "the site has no such file, so it would be uploaded by accident"
+  folder_for_file   | "this is a folder, but the site has a file there"
+}
+
+pub data Refusal { culprit: Text, objection: Objection }
+
+// Fails unless the site can safely be written to `target`, which needn't exist.
+pub fn check(site: Site, target: Path) fails Refusal | io.Error {
+  if io.is_within(target, site.path) {
+    fail Refusal { culprit: target.display(), objection: :in_site }
+  }
+
+  if io.is_within(site.path, target) {
+    fail Refusal { culprit: site.path.display(), objection: :holds_site }
+  }
+
+  folder = io.Folder.open_to_read(target) catch io.Error { reason: :missing, .. } { return }
+  check_contents(site.listing, listing.list(folder), folder)
+}
+
+// `held` is what `folder` holds.
+fn check_contents(wanted: Listing, held: Listing, folder: io.Folder) fails Refusal {
+  // A folder that's mounted in two places has two paths, which `io.is_within` takes for two
+  // folders.
+  site_folders = Set.of(wanted.folders.map(entry => identity(entry.stat)))
+  site_files = Set.of(wanted.files.map(entry => entry.name))
+  for entry in held.folders {
+    culprit = folder.name_of(entry.name)
+    if site_folders.has(identity(entry.stat)) { fail Refusal { culprit, objection: :in_site } }
+    if site_files.has(entry.name) { fail Refusal { culprit, objection: :folder_for_file } }
+  }
+
+  for entry in held.files {
+    if not site_files.has(entry.name) {
+      fail Refusal { culprit: folder.name_of(entry.name), objection: :stray_file }
+    }
+  }
+}
+
+fn identity(stat: io.Stat) -> (Int, Int) { (stat.device, stat.inode) }

@@ -7,21 +7,22 @@ import ./savings { Savings }
 import ./shrinker { Mistake }
 import ./site { Mistakes, Site }
 import ./streaming
+import ./upload { Refusal }
 
 // Strips the comments and the spare blanks from a fan page or a site, and shows the bytes saved.
 data Options {
   page: cli.FileOrDash?,  // the page or the site's folder to read, in place of standard input
-  out: cli.File?,         // write to this file, in place of standard output
-  quiet: Bool,            // don't show the bytes saved
+  out: cli.File?,  // write a page to this file, and not standard output, or a site to this folder
+  quiet: Bool,  // don't show the bytes saved
   allowance: Allowance?,  // say whether the result fits in this many bytes, as in 500K or 2M
 }
 
 Options is cli.Cli {
-  page as "PAGE", out as "-o --out FILE", quiet as "-q --quiet", allowance as "--allowance SIZE"
+  page as "PAGE", out as "-o --out OUTPUT", quiet as "-q --quiet", allowance as "--allowance SIZE"
 }
 
-// Files are only changed by the one save in `shrink_page`.
-claim never uses files except [files.read, io.save_or_print]
+// Files are only changed by the one save in `shrink_page`, and by writing a site's output.
+claim never uses files except [files.read, io.save_or_print, upload.write]
 
 // Describes the file that holds the page, or returns none for a pipe, a terminal or the like.
 // Standard input can be a file even if it has to be read in order.
@@ -82,11 +83,13 @@ fn shrink_page(options: Options) -> Size {
 
 // Returns the size of the shrunk site.
 fn shrink_site(source: Path, options: Options) -> Size {
-  if options.out is not none {
-    fail cli.invalid("shrink", "a site can only be measured so far")
-  }
+  target = options.out?.path()
+  original = Site.open(source)
+  if target is some(path) { upload.check(original, path) }
 
-  saved = Site.open(source).measure()
+  // Every page is read twice, so that a mistake in the last one is known before the first is saved.
+  saved = original.measure()
+  if target is some(path) { upload.write(original, path) }
   if not options.quiet { io.write_stdout(saved.report()) }
   saved.total().after
 }
@@ -133,6 +136,7 @@ fn main() -> u8 {
     return match failure {
       Mistake(mistake) => io.report(1, system.unquoted_line("shrink: {describe(mistake)}"))
       Mistakes(mistakes) => report_mistakes(mistakes)
+      Refusal(e) => io.report(2, "shrink: {e.culprit}: {e.objection.message}")
       cli.Error(e) => cli.report(e)
       io.Error(e) => io.report(2, "shrink: {e}")
     }

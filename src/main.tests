@@ -286,3 +286,120 @@ test "a file that can't be read stops a site with 2" with scenarios {
       == CommandResult { exit_code: 2, stderr: "shrink: \"{path}\": access is denied\n" }
   })
 }
+
+// Every file below a folder, hidden ones included, with its contents.
+fn files_in(folder: Path) -> Map<Text, Text> {
+  main_host().run_function(() => {
+    files = io.walk(folder, _ => true).filter(entry => entry.stat.kind is :file)
+    Map.of(files, file => (file.name, io.read_text(file.path)))
+  })
+}
+
+// Every name below the working folder, with the identity, size and time of what it names.
+fn snapshot() -> List<(Text, io.Stat)> {
+  main_host().run_function(() => io.walk(".", _ => true).map(entry => (entry.name, entry.stat)))
+}
+
+fn expect_no_change(arguments: Str) -> CommandResult {
+  before = snapshot()
+  _ = tasks.sleep(1s)
+  result = run_command(arguments)
+  expect snapshot() == before
+  result
+}
+
+fn shrunk_moth_site() -> Map<Text, Text> {
+  Map.of_pairs([
+    ("index.fan", "<h1> Moths </h1><style>a\{color:red}</style>"),
+    ("tour/MAY.FAN", "<script>go(1)\n</script><pre> \\o/ </pre>"),
+    ("pics/moth.gif", "GIF89a  <!x  " + "m".repeat(987)),
+    ("b.txt", "a  b"),
+    ("a.fan", "a bc"),
+  ])
+}
+
+test "a site's pages are shrunk and its other files copied, to the same paths" with scenarios {
+  shrunk_report = """
+    file           before  after  saved
+    pics/moth.gif   1,000  1,000      0  0%
+    index.fan          43     43      0  0%
+    tour/MAY.FAN       39     39      0  0%
+    a.fan               4      4      0  0%
+    b.txt               4      4      0  0%
+
+    section  before  after  saved
+    markup       40     40      0  0%
+    style        20     20      0  0%
+    script       15     15      0  0%
+    pre          11     11      0  0%
+    other     1,004  1,004      0  0%
+    total     1,090  1,090      0  0%
+    fits: 1,090 of 1,090 bytes, 0 to spare
+
+    """
+  with_tool(() => {
+    write_moth_site()
+    expect run_command("site -o upload --allowance 2K")
+      == CommandResult { stdout: "{moth_report}fits: 1,090 of 2,000 bytes, 910 to spare\n" }
+    expect files_in("upload") == shrunk_moth_site()
+    expect expect_no_change("upload --allowance 1090") == CommandResult { stdout: shrunk_report }
+  })
+}
+
+test "a site that's too big still replaces the old output, and deletes nothing" with scenarios {
+  with_tool(() => {
+    write_moth_site()
+    write_files("upload", [("a.fan", "old"), ("pics/moth.gif", "old"), (".git/HEAD", "mine")])
+    expect run_command("site -o upload -q --allowance 1k")
+      == CommandResult { exit_code: 3, stdout: "too big: 1,090 of 1,000 bytes, 90 over\n" }
+    var expected = shrunk_moth_site()
+    expected[".git/HEAD"] = "mine"
+    expect files_in("upload") == expected
+  })
+}
+
+test "the output folder is made even for an empty site, but its empty folders aren't"
+    with scenarios {
+  with_tool(() => {
+    write_file("site/drafts/.a.fan", "")
+    expect run_command("site -o new/upload -q --allowance 0") == CommandResult {}
+    expect main_host().run_function(() => io.list_names("new/upload")) == []
+  })
+}
+
+test "one page with a mistake creates and changes nothing" with scenarios {
+  with_tool(() => {
+    write_files("site", [("a.fan", "new   words"), ("tour/may.fan", "a\n<script>\nf(\n</script>")])
+    if each(true, false) { write_file("site/b.fan", "<!x") }
+    write_file("upload/a.fan", "old")
+    result = expect_no_change("site -o {each("upload", "new")}")
+    expect result.exit_code == 1 and result.stdout == ""
+    expect result.stderr.contains("shrink: tour/may.fan: line 4: ")
+  })
+}
+
+fn expect_site_refused(arguments: Str, message: Str) {
+  expect expect_no_change(arguments)
+    == CommandResult { exit_code: 2, stderr: "shrink: {message}\n" }
+}
+
+test "an output that isn't safe exits with 2, mistake or not, and is named" with scenarios {
+  with_tool(() => {
+    write_file("top/site/a.fan", each("a  b", "<!x"))
+    write_files("upload", [("a.fan", "a"), ("pics/stale.gif", "GIF")])
+    write_file("nested/a.fan/.keep", "")
+    expect_site_refused(
+      "top/site -o upload",
+      "upload/pics/stale.gif: the site has no such file, so it would be uploaded by accident",
+    )
+    expect_site_refused(
+      "top/site -o top/site/upload",
+      "top/site/upload: the output can't be the site's folder, or inside it",
+    )
+    expect_site_refused("top/site -o top", "top/site: the site can't be inside the output folder")
+    expect_site_refused(
+      "top/site -o nested",
+      "nested/a.fan: this is a folder, but the site has a file there",
+    )
+  })
+}

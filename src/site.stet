@@ -41,6 +41,18 @@ pub fn Site.measure(self) -> SiteSavings fails Mistakes | io.Error {
   saved
 }
 
+// Passes `write` what's to be uploaded for one of the files of a site that has been measured.
+pub fn Site.send(self, entry: io.Entry, write: fn([u8]) fails io.Error) fails io.Error {
+  if is_page(entry.name) {
+    // It had no mistake when it was measured.
+    _ = @shrink_page(entry, write) catch Mistake(_) { fail @folder.error(entry.name, :changed) }
+  } else {
+    file = @folder.open(entry.name)
+    file.read_with(write)
+    fail_if_changed(file, entry)
+  }
+}
+
 fn Site.shrink_page(self, entry: io.Entry, write: fn([u8]) fails io.Error) -> Savings {
   file = @folder.open(entry.name)
   var input = file.reader()

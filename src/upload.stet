@@ -46,3 +46,21 @@ fn check_contents(wanted: Listing, held: Listing, folder: io.Folder) fails Refus
 }
 
 fn identity(stat: io.Stat) -> (Int, Int) { (stat.device, stat.inode) }
+
+// Writes each of the site's files to the same path in `target`, whole or not at all.
+pub fn write(site: Site, target: Path) fails Refusal | io.Error {
+  folder = io.Folder.open_or_create(target)
+
+  // The name may have come to lead somewhere else since `check`. This handle can't.
+  check_contents(site.listing, listing.list(folder), folder)
+
+  var made = Set<Text>()
+  for entry in site.listing.files {
+    if entry.name.cut_last('/') is (parent, some(_)) and not made.has(parent) {
+      folder.make_folders(parent)
+      made.add(parent)
+    }
+
+    folder.save_with(entry.name, add => site.send(entry, add))
+  }
+}

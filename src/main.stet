@@ -89,7 +89,7 @@ fn shrink_site(source: Path, options: Options) -> Size {
 
   // Every page is read twice, so that a mistake in the last one is known before the first is saved.
   saved = original.measure()
-  if target is some(path) { upload.write(original, path) }
+  if target is some(path) { upload.write(original, saved, path) }
   if not options.quiet { io.write_stdout(saved.report()) }
   saved.total().after
 }

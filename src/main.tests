@@ -403,3 +403,113 @@ test "an output that isn't safe exits with 2, mistake or not, and is named" with
     )
   })
 }
+
+// Runs a command, and calls `meddle` just before one of its file operations, trying each in turn.
+fn run_with_meddling(arguments: Str, meddle: concurrent fn()) -> CommandResult {
+  operation = each(1..=150)
+  (result, meddled) = sim.pause_at_file_operation(
+    operation,
+    1m,
+    () => run_command(arguments),
+    _ => {
+      _ = tasks.sleep(1s)
+      meddle()
+    },
+  )
+
+  if operation == 150 { expect meddled is none }  // So no operation was left out.
+  result
+}
+
+fn size_of(files: Map<Text, Text>) -> Int { files.values().sum(contents => contents.size) }
+
+test "a site's file that's saved during a run is written as one version, or not at all"
+    with scenarios {
+  with_tool(() => {
+    // Each version takes several reads.
+    name = each("a.fan", "a.gif")
+    first = "a ".repeat(7000) + "a"
+    second = "b ".repeat(each(3000, 7000, 9000)) + "b"
+    write_file("site/{name}", first)
+    write_file("upload/{name}", "old")
+    result =
+      run_with_meddling("site -o upload -q --allowance 0", () => write_file("site/{name}", second))
+    out = read_file("upload/{name}") else panic("the output is never removed")
+    if result.exit_code == 3 {
+      expect out == first or out == second
+      expect result.stdout.starts_with("too big: {out.size.with_commas()} of")
+    } else {
+      expect result.exit_code == 2 and result.stdout == "" and result.stderr.contains(name)
+      expect out == "old"
+    }
+  })
+}
+
+test "a mistake that's saved during a run never reaches the output" with scenarios {
+  with_tool(() => {
+    write_files("site", [("a.fan", "a  a"), ("b.fan", "b  b")])
+    write_files("upload", [("a.fan", "old"), ("b.fan", "old")])
+    result = run_with_meddling("site -o upload -q", () => write_file("site/b.fan", "b<!x"))
+    out = (read_file("upload/a.fan"), read_file("upload/b.fan"))
+    match result.exit_code {
+      0 => expect out == (some("a a"), some("b b"))
+      1 => expect out == (some("old"), some("old"))
+      else => expect result.exit_code == 2 and out.1 == "old"
+    }
+  })
+}
+
+test "an output that's swapped for a link to the site mid-run doesn't lead into it" with scenarios {
+  with_tool(() => {
+    write_file("site/a.fan", "a  <!-- mine --> b")
+    _ = run_with_meddling("site -o upload -q", () => main_host().run_function(() => {
+      if not io.exists("upload") { file_details.make_symlink("site", "upload") }
+    }))
+
+    expect files_in("site") == Map.of_pairs([("a.fan", "a  <!-- mine --> b")])
+  })
+}
+
+test "a run isn't told that it fits if another one has added to its output" with scenarios {
+  with_tool(() => {
+    write_files("site", [("a.fan", "a  a"), ("b.fan", "b  b")])
+    write_files("larger", [("a.fan", each("a  a", "a longer page")), ("b.fan", "b"), ("c", "more")])
+    result = run_with_meddling("site -o upload -q --allowance 6", () => {
+      has_saved_all = read_file("upload/b.fan") is not none
+      if not has_saved_all { _ = run_command("larger -o upload") }
+    })
+
+    if result.exit_code == 0 {
+      expect size_of(files_in("upload")) == 6
+    } else {
+      expect result.exit_code == 2 and result.stdout == ""
+    }
+  })
+}
+
+test "whatever fails, each file of a site's output is the old one or the new one" with scenarios {
+  with_tool(() => {
+    write_files("site", [("a.fan", "a  b"), ("pics/b.gif", "GIF  89")])
+    write_file("upload/a.fan", "old")
+    original = files_in("site")
+    simulate(() => {
+      result = run_command("site -o upload --allowance 10")
+      out = (read_file("upload/a.fan"), read_file("upload/pics/b.gif"))
+      expect (out.0 == "old" or out.0 == "a b") and (out.1 is none or out.1 == "GIF  89")
+      if result.exit_code == 0 or result.stdout != "" {
+        expect out == (some("a b"), some("GIF  89"))
+      }
+    })
+
+    expect files_in("site") == original
+    expect run_command("site -o upload -q --allowance 10") == CommandResult {}
+    expect files_in("upload") == Map.of_pairs([("a.fan", "a b"), ("pics/b.gif", "GIF  89")])
+  })
+}
+
+test "two runs of one site act as if one ran after the other" with scenarios {
+  with_tool(() => {
+    write_files("site", [("a.fan", "a  b"), ("pics/b.gif", "GIF  89")])
+    check_concurrent("site -o upload", "site -o upload --allowance 9")
+  })
+}

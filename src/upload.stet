@@ -2,6 +2,7 @@
 import io
 import ./listing { Listing }
 import ./site { Site }
+import ./site_savings { SiteSavings }
 
 pub table Objection | message: LogLine {
   in_site           | "the output can't be the site's folder, or inside it"
@@ -48,7 +49,7 @@ fn check_contents(wanted: Listing, held: Listing, folder: io.Folder) fails Refus
 fn identity(stat: io.Stat) -> (Int, Int) { (stat.device, stat.inode) }
 
 // Writes each of the site's files to the same path in `target`, whole or not at all.
-pub fn write(site: Site, target: Path) fails Refusal | io.Error {
+pub fn write(site: Site, measured: SiteSavings, target: Path) fails Refusal | io.Error {
   folder = io.Folder.open_or_create(target)
 
   // The name may have come to lead somewhere else since `check`. This handle can't.
@@ -62,5 +63,11 @@ pub fn write(site: Site, target: Path) fails Refusal | io.Error {
     }
 
     folder.save_with(entry.name, add => site.send(entry, add))
+  }
+
+  // Another program may have written here meanwhile, and some disks take two names for one.
+  held = listing.list(folder).files.map(entry => (entry.name, entry.stat.size))
+  if held != measured.files.map(file => (file.path, Int(file.tally.after))) {
+    fail io.error(target, :changed)
   }
 }

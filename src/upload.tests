@@ -77,3 +77,13 @@ test "the output has to be a folder" {
   Fs.files["upload"] = []
   expect check_target("upload") fails io.Error { path: "upload", reason: :not_folder, .. }
 }
+
+test "an edit that keeps a page's size and time can't make the total wrong" {
+  io.save("top/site/a.fan", "a    b")
+  site = Site.open("top/site")
+  measured = site.measure()
+  time = site.listing.files[0].stat.modified
+  io.open_to_write("top/site/a.fan").write_at(0, each("a more", "a <!x "))
+  file_details.set_times("top/site/a.fan", time, time)
+  expect write(site, measured, "upload") fails io.Error { reason: :changed, .. }
+}

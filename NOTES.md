@@ -1,5 +1,8 @@
 # Notes
 
+## Open questions
+- Should a site be refused when standard error is a file in its folder, as with `2>> site/log`? Today its messages go there, which rule 10 could be read to forbid. A refusal would have to be silent.
+
 ## Rules that must always hold
 1. My shrunk page reads as exactly the same tokens and statement endings as the one I wrote, apart from comments.
 2. My strings and my preformatted text, text art included, stay byte for byte.
@@ -22,4 +25,7 @@
 - "Either case" includes a mixture, so `a.Fan` is a page.
 - A link or a pipe whose name starts with `.` is ignored like any other such name. The site and the output folder may themselves be named through links.
 - The output folder may hold empty folders that the site doesn't have, but not a folder where the site has a file.
+- A site is refused with 2 if standard output is a file in its folder, as with `> site/report`, even under `-q`.
+- A site's file counts as changed if that happens at any time between the listing of the site and the file's last reading. Some of the output may have been replaced by then, even if the change was a mistake.
+- A run exits with 2 if the output folder doesn't end up with just the measured files, at their measured sizes, as when another program writes there meanwhile.
 - If a site has both a mistake and a reason to exit with 2, only that reason is given.

@@ -81,10 +81,22 @@ fn shrink_page(options: Options) -> Size {
   saved.total().after
 }
 
+// Standard output may be another name for one of the site's files, or a hidden file in its folder.
+fn would_print_into(original: Site) -> Bool {
+  stat = stat_stream("/dev/stdout") else return false
+  stat.kind is :file
+    and (original.listing.files.any(entry => entry.stat.is_same_file(stat))
+      or io.is_within("/dev/stdout", original.path))
+}
+
 // Returns the size of the shrunk site.
 fn shrink_site(source: Path, options: Options) -> Size {
   target = options.out?.path()
   original = Site.open(source)
+  if would_print_into(original) {
+    fail cli.invalid("shrink", "standard output is a file in the site, which is never changed")
+  }
+
   if target is some(path) { upload.check(original, path) }
 
   // Every page is read twice, so that a mistake in the last one is known before the first is saved.

@@ -1,0 +1,80 @@
+#!/bin/sh
+# Runs the built program on sites with real links, pipes, names and redirections.
+set -eu
+
+# Everything that could show a change to a folder, hidden names included. A file's count of names is
+# left out, since that drops when its twin in the output is replaced.
+state_of() {
+  ls -liAR "$1" | awk '{ $3 = ""; print }'
+  find "$1" -newer started
+  find "$1" -type f -exec cksum {} +
+}
+
+# Checks the exit code, and that the site is as it was. Standard output is left to the caller.
+expect_exit() {
+  expected_code=$1
+  shift
+  touch started
+  before=$(state_of site)
+  code=0
+  "$PROGRAM" "$@" 2> err || code=$?
+  [ $code = "$expected_code" ] || fail "$*: exit code $code, not $expected_code: $(cat err)"
+  [ "$(state_of site)" = "$before" ] || fail "$*: the site has changed"
+}
+
+fail() { echo "$1" >&2; exit 1; }
+
+mkdir -p site/pics site/.old
+printf 'a  <!-- mine --> b' > site/a.fan
+printf 'GIF\000\377  <!x\r\n' > site/pics/b.gif
+ln -s site shortcut
+ln -s site/pics pics
+ln -s site/new dangling
+
+for target in site site/ "$PWD/site" shortcut shortcut/new/newer pics pics/.. pics/../new \
+    site/.old site/./new dangling dangling/new missing/../site site/new/../../upload . ..; do
+  expect_exit 2 site -o "$target"
+  expect_exit 2 shortcut -o "$target"
+done
+[ ! -e upload ]
+[ ! -e missing ]
+
+# Both folders may be named through links, and an output that's a twin of a page is only replaced.
+mkdir upload
+ln -s upload out
+ln site/a.fan upload/a.fan
+expect_exit 0 shortcut -o out -q
+[ "$(cat upload/a.fan)" = 'a b' ]
+cmp site/pics/b.gif upload/pics/b.gif
+
+# The total is what's there to upload, whatever the names are.
+long_name=$(printf '%0251d' 0).fan
+for name in "$long_name" "$(printf 'two\nlines')" ' -x'; do printf 'c  d' > "site/$name"; done
+expect_exit 3 site -o upload -q --allowance 0 > report
+[ "$(find upload -type f -exec cat {} + | wc -c)" -eq 26 ]
+echo 'too big: 26 of 0 bytes, 26 over' | cmp - report
+
+for folder in site upload; do
+  for make in 'ln -s b.gif' mkfifo; do
+    $make $folder/pics/odd
+    expect_exit 2 site -o upload
+    grep -q "$folder/pics/odd" err
+    rm $folder/pics/odd
+  done
+done
+
+# The report never lands in the site.
+ln site/a.fan twin
+for file in site/a.fan twin shortcut/pics/b.gif site/.old/report; do
+  expect_exit 2 site >> $file
+  grep -q 'standard output is a file in the site' err
+  expect_exit 2 site -o upload 1<> $file
+done
+
+# A file that no longer has a name is as good a place for it as any.
+{ rm report; expect_exit 0 site; } > report
+
+if [ -w /dev/full ]; then
+  expect_exit 2 site --allowance 1M > /dev/full
+  expect_exit 2 site -q --allowance 0 > /dev/full
+fi

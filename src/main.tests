@@ -513,3 +513,65 @@ test "two runs of one site act as if one ran after the other" with scenarios {
     check_concurrent("site -o upload", "site -o upload --allowance 9")
   })
 }
+
+table Place | path: Str {
+  top       | ""
+  tour      | "tour/"
+  deep      | "tour/a.fan.d/"
+  hidden    | "tour/.old/"
+}
+
+table Name | text: Str  | is_page: Bool {
+  page     | "a.fan"    | true
+  capitals | "B.FAN"    | true
+  draft    | ".a.fan"   | true
+  picture  | "tour.gif" | false
+}
+
+table Contents | text: Str {
+  empty        | ""
+  words        | "a  b\n"
+  tight        | "a b"
+  sections     | page
+  broken       | "a\n<!x"
+}
+
+data Draft { place: Place, name: Name, contents: Contents }
+
+test "a site comes out as its files do, one by one" (drafts: List<Draft>, limit: u8)
+    with scenarios {
+  with_tool(() => {
+    write_file("site/.keep", "")
+    var visible = Map<Text, Draft>()
+    for draft in drafts {
+      path = draft.place.path + draft.name.text
+      write_file("site/{path}", draft.contents.text)
+      if draft.place != :hidden and draft.name != :draft { visible[path] = draft }
+    }
+
+    var expected = Map<Text, Text>(), messages = ""
+    for path in visible.keys().sorted() {
+      expected[path] = visible[path].contents.text
+      if visible[path].name.is_page {
+        alone = run_command("site/{path} -q")
+        expected[path] = alone.stdout
+        messages.add(alone.stderr.replace("shrink:", "shrink: {path}:"))
+      }
+    }
+
+    command = "site -o upload --allowance {limit}"
+    if messages != "" {
+      expect expect_no_change(command) == CommandResult { exit_code: 1, stderr: messages }
+      return
+    }
+
+    result = run_command(command)
+    total = size_of(expected)
+    expect files_in("upload") == expected
+    expect result.exit_code == if total <= limit { 0 } else { 3 }
+    expect result.stdout.contains(": {total.with_commas()} of {limit} bytes")
+
+    rows = result.stdout.lines()[1..=expected.size].map(row => copy row.words().list()[0])
+    expect rows == expected.keys().sorted_by(path => (-expected[path].size, path[..]))
+  })
+}

@@ -1,6 +1,6 @@
 #!/bin/sh
 # Compares the whole command's peak memory on a short page and on one that's 100 times as long, by
-# each way that a page can come in and go out.
+# each way that a page can come in and go out. A site has it both as a page and as a file to copy.
 set -eu
 
 if ! command time -f %M -o peak true 2> /dev/null; then
@@ -37,6 +37,15 @@ named_pipe_to_named_pipe() {
   wait
 }
 
+site_to_folder() {
+  mkdir "$1.site"
+  ln "$1" "$1.site/page.fan"
+  ln "$1" "$1.site/picture"
+  measured "$1.site" -o "$1.upload" > tables
+  cmp "$1" "$1.upload/picture" >&2
+  mv "$1.upload/page.fan" out
+}
+
 # Prints the peak in KB, once it's clear that the run did the whole job.
 peak_of() {
   rm -f out peak
@@ -57,7 +66,8 @@ page 16000000 > long
 for name in short long; do "$PROGRAM" -q $name > $name.expected; done
 mkfifo source sink
 
-for way in file_to_file file_to_stdout stdin_to_file pipe_to_slow_pipe named_pipe_to_named_pipe; do
+for way in file_to_file file_to_stdout stdin_to_file pipe_to_slow_pipe named_pipe_to_named_pipe \
+    site_to_folder; do
   short_kb=$(peak_of $way short)
   long_kb=$(peak_of $way long)
   expect_same_memory $way "$short_kb" "$long_kb"

@@ -29,6 +29,8 @@ fn split_unit(text: Str) -> (Str, Int) {
 pub fn Allowance.fits(self, total: Size) -> Bool { total <= @bytes }
 
 pub fn Allowance.verdict(self, total: Size) -> Text {
+  claim result.starts_with("fits") == (total <= @bytes)
+
   sizes = "{total.with_commas()} of {@bytes.with_commas()} bytes"
   if @fits(total) {
     "fits: {sizes}, {(@bytes - total).with_commas()} to spare"

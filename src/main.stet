@@ -12,8 +12,8 @@ import ./upload { Refusal }
 // Strips the comments and the spare blanks from a fan page or a site, and shows the bytes saved.
 data Options {
   page: cli.FileOrDash?,  // the page or the site's folder to read, in place of standard input
-  out: cli.File?,  // write a page to this file, and not standard output, or a site to this folder
-  quiet: Bool,  // don't show the bytes saved
+  out: cli.File?,         // the file to write in place of standard output, or for a site, a folder
+  quiet: Bool,            // don't show the bytes saved
   allowance: Allowance?,  // say whether the result fits in this many bytes, as in 500K or 2M
 }
 
@@ -43,6 +43,7 @@ fn stat_stream(name: Path) -> io.Stat? {
 
 // Returns the size of the shrunk page.
 fn shrink_page(options: Options) -> Size {
+  claim never uses files except [files.read, io.save_or_print]
   claim io.save_or_print.calls.size <= 1
   claim streaming.shrink.calls.size <= 1
 
@@ -52,6 +53,11 @@ fn shrink_page(options: Options) -> Size {
   // A run only succeeds if the page was accepted and its output was written.
   claim if succeeds { streaming.shrink returned _ and io.save_or_print returned _ }
   claim if succeeds and not options.quiet { io.print_error called }
+
+  // The size that's held against the allowance is that of what was sent.
+  claim if succeeds {
+    any streaming.shrink returned outcome { result == outcome.sent.size }
+  }
 
   // The savings that are shown are this page's, and only once its output has been written.
   claim before io.print_error(shown) {
@@ -91,6 +97,29 @@ fn would_print_into(original: Site) -> Bool {
 
 // Returns the size of the shrunk site.
 fn shrink_site(source: Path, options: Options) -> Size {
+  // Nothing is written until the output folder has been checked and every page accepted.
+  claim never uses files except [files.read, upload.write]
+  claim before upload.write(written, measured, into) {
+    written.path == source
+      and (any upload.check(checked, path) returned _ { checked.path == source and path == into })
+      and any Site.measure returned counts { counts == measured }
+  }
+
+  claim if options.out is none { upload.write never called }
+  claim if fails Mistakes(_) { upload.write never called and io.write_stdout never called }
+
+  // The total and the report are this site's, and only given once its output has been written.
+  claim if succeeds {
+    any Site.measure returned counts { result == counts.total().after }
+  }
+
+  claim if succeeds and options.out is not none { upload.write returned _ }
+  claim if succeeds and not options.quiet { io.write_stdout returned _ }
+  claim before io.write_stdout(shown) {
+    (options.out is none or upload.write returned _)
+      and any Site.measure returned counts { shown == counts.report().bytes }
+  }
+
   target = options.out?.path()
   original = Site.open(source)
   if would_print_into(original) {
@@ -111,8 +140,25 @@ fn site_path(options: Options) -> Path? {
   if io.stat(path)?.kind == :folder { path } else { none }
 }
 
+spec fn is_allowed(size: Int, limit: Allowance?) -> Bool {
+  if limit is some(allowed) { size <= allowed.bytes } else { true }
+}
+
 // Returns whether the result is within the allowance, if there is one.
 fn run(options: Options) -> Bool {
+  // The answer is about one whole run, on a page or a site.
+  claim shrink_page.calls.size + shrink_site.calls.size <= 1
+  claim if succeeds { shrink_page returned _ or shrink_site returned _ }
+  claim if succeeds {
+    (every shrink_page returned size { result == is_allowed(size, options.allowance) })
+      and every shrink_site returned size { result == is_allowed(size, options.allowance) }
+  }
+
+  // The line that's shown is about that same size.
+  claim before Allowance.verdict(limit, shown) {
+    options.allowance == limit and (shrink_page returned shown or shrink_site returned shown)
+  }
+
   folder = site_path(options)
   total = if folder is some(source) { shrink_site(source, options) } else { shrink_page(options) }
   allowance = options.allowance else return true
@@ -141,8 +187,9 @@ fn report_mistakes(mistakes: Mistakes) -> u8 {
 fn main() -> u8 {
   // `cli.report` shows the help, or what's wrong with the command line.
   claim if result == 0 { run returned true or cli.report returned 0 }
-  claim if run failed Mistake { .. } { result == 1 }
-  claim if run failed io.Error { .. } { result == 2 }
+  claim if run returned false { result == 3 }
+  claim if run failed Mistake { .. } or run failed Mistakes { .. } { result == 1 }
+  claim if run failed io.Error { .. } or run failed Refusal { .. } { result == 2 }
 
   fits = run(cli.read<Options>("shrink")) catch failure {
     return match failure {

@@ -11,6 +11,8 @@ pub spec fn Savings.adds_up_to(self, before: Int, after: Int) -> Bool {
   @tallies.sum(tally => tally.before) == before and @tallies.sum(tally => tally.after) == after
 }
 
+pub spec fn Savings.size_after(self) -> Int { @tallies.sum(tally => tally.after) }
+
 // Whether each kind of section's counts are its real sizes, in the page and in the output.
 pub spec fn Savings.is_true_of(self, page: [u8], written: [u8]) -> Bool {
   every section: Section {

@@ -23,6 +23,18 @@ fn is_page(path: Str) -> Bool { path.last_bytes(4).equals_no_case_ascii(".fan") 
 
 // Shrinks every page, and keeps only the counts.
 pub fn Site.measure(self) -> SiteSavings fails Mistakes | io.Error {
+  claim never uses files except [files.read]
+
+  // A site is only accepted if each of its pages was, and every file has its row.
+  claim if succeeds { streaming.shrink never failed }
+  claim if succeeds {
+    streaming.shrink.calls.size == @listing.files.count(entry => is_page(entry.name))
+  }
+
+  claim if succeeds {
+    result.files.map(file => file.path) == @listing.files.map(entry => entry.name)
+  }
+
   var saved = SiteSavings(), refused = List<RefusedPage>()
   for entry in @listing.files {
     if is_page(entry.name) {

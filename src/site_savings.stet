@@ -7,12 +7,18 @@ pub data FileTally { path: Text, tally: Tally }
 
 // `files` are in the order that they were added.
 pub type SiteSavings { pub readonly files: List<FileTally> = [], pages: Savings, other: Tally }
+  claim @pages.adds_up_to(
+    @files.sum(file => file.tally.before) - @other.before,
+    @files.sum(file => file.tally.after) - @other.after,
+  )
 
 pub fn SiteSavings.new() -> SiteSavings {
   SiteSavings { pages: Savings(), other: Tally.unchanged(0) }
 }
 
 pub fn SiteSavings.add_page(edit self, path: Str, page: Savings) {
+  claim @files == old @files + [FileTally { path, tally: page.total() }]
+
   for section in Section.all {
     tally = page.of(section)
     @pages.add(section, tally.before, tally.after)
@@ -28,6 +34,9 @@ pub fn SiteSavings.add_other(edit self, path: Str, size: Size) {
 }
 
 pub fn SiteSavings.total(self) -> Tally {
+  claim result.before == @files.sum(file => file.tally.before)
+  claim result.after == @files.sum(file => file.tally.after)
+
   var total = @pages.total()
   total.add(@other)
   total

@@ -19,6 +19,9 @@ pub fn shrink(edit input: io.Reader, write: fn([u8]) fails io.Error) -> Outcome
     if succeeds and io.holds(name, page) { keeps_the_rules(page, result.sent, result.savings) }
   }
 
+  // Even if the page changes meanwhile, the total is the number of bytes that were sent.
+  claim if succeeds { result.savings.size_after() == result.sent.size }
+
   // Only a page that has a mistake is refused, and with that mistake's line.
   claim every page: List<u8> {
     if fails Mistake { line, .. } and io.holds(name, page) {

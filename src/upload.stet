@@ -15,6 +15,12 @@ pub data Refusal { culprit: Text, objection: Objection }
 
 // Fails unless the site can safely be written to `target`, which needn't exist.
 pub fn check(site: Site, target: Path) fails Refusal | io.Error {
+  claim never uses files except [files.read]
+  claim if succeeds {
+    io.is_within(target, site.path) returned false
+      and io.is_within(site.path, target) returned false
+  }
+
   if io.is_within(target, site.path) {
     fail Refusal { culprit: target.display(), objection: :in_site }
   }
@@ -29,6 +35,16 @@ pub fn check(site: Site, target: Path) fails Refusal | io.Error {
 
 // `held` is what `folder` holds.
 fn check_contents(wanted: Listing, held: Listing, folder: io.Folder) fails Refusal {
+  claim if succeeds {
+    every file in held.files { wanted.files.any(original => original.name == file.name) }
+  }
+
+  claim if succeeds {
+    every inner in held.folders {
+      wanted.folders.all(original => not original.stat.is_same_file(inner.stat))
+    }
+  }
+
   // A folder that's mounted in two places has two paths, which `io.is_within` takes for two
   // folders.
   site_folders = Set.of(wanted.folders.map(entry => identity(entry.stat)))
@@ -50,6 +66,33 @@ fn identity(stat: io.Stat) -> (Int, Int) { (stat.device, stat.inode) }
 
 // Writes each of the site's files to the same path in `target`, whole or not at all.
 pub fn write(site: Site, measured: SiteSavings, target: Path) fails Refusal | io.Error {
+  // It removes nothing, and only changes what's below `target`.
+  claim never uses files except [
+    files.read,
+    io.Folder.open_or_create,
+    io.Folder.make_folders,
+    io.Folder.save_with,
+  ]
+  claim before io.Folder.open_or_create(path) { path == target }
+  claim before io.Folder.save_with(into, _, _, _, _) {
+    check_contents returned _
+      and any io.Folder.open_or_create returned opened { into.name == opened.name }
+  }
+
+  // No file is left out, and what's there to upload adds up to the measured total.
+  claim if succeeds {
+    io.Folder.save_with.calls.size == site.listing.files.size and io.Folder.save_with never failed
+  }
+
+  claim if succeeds {
+    after io.Folder.save_with returned _ { listing.list called }
+  }
+
+  claim if succeeds {
+    last listing.list returned found
+      and found.files.sum(entry => entry.stat.size) == measured.files.sum(file => file.tally.after)
+  }
+
   folder = io.Folder.open_or_create(target)
 
   // The name may have come to lead somewhere else since `check`. This handle can't.

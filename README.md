@@ -1,5 +1,5 @@
 # shrink
-Makes a fan page small enough for a free host. It strips the comments and the spare blanks from a page's markup, styles and scripts, and keeps the gaps and line breaks that carry meaning.
+Makes a fan page, or a whole site, small enough for a free host. It strips the comments and the spare blanks from a page's markup, styles and scripts, and keeps the gaps and line breaks that carry meaning.
 
 [FORMAT.md](FORMAT.md) describes the pages that it reads.
 
@@ -24,6 +24,28 @@ It exits with 1 if the page has a mistake, and with 2 for a wrong option, a file
 
 It has been measured at about 150 MB a second, in about 1 MB of memory, on pages of up to 5 GB.
 
+## A whole site
+    tmp/shrink site -o upload --allowance 500K
+
+A folder in place of a page is a site, subfolders included. Each file whose name ends in `.fan`, in either case, is shrunk, and every other file is copied. Names that start with `.` are ignored, in both folders, and empty folders aren't copied. The output folder is made if it's missing. Each file there is replaced whole or not at all, and none is ever deleted. Without `-o`, the site is only measured.
+
+The report goes to standard output. It has a row for each file, with the largest after shrinking first, and then the sections summed over the pages, with the copied files as `other`.
+
+If any page has a mistake, each such page is named, nothing is written, and it exits with 1. It exits with 2 before writing anything if:
+- the two folders are the same, or one is inside the other
+- the output holds a file that the site doesn't have
+- either holds a symbolic link, or anything else that's neither a file nor a folder
+
+A site of 7 GB has been measured in under 2 MB of memory, and one of 100,000 files in 70 MB. With `-o`, each page is shrunk twice: once to check it, and once to write it.
+
+## The allowance
+`--allowance SIZE` works for a site or a page. SIZE is digits with an optional K (1,000) or M (1,000,000), up to 1000000M. One of these lines follows the report:
+
+    fits: 1,200 of 2,000 bytes, 800 to spare
+    too big: 2,300 of 2,000 bytes, 300 over
+
+When it's too big, the output is still written, and it exits with 3. `-q` leaves out the `fits` line, but never the `too big` one.
+
 ## Limits
 - Its pages only look like HTML, so don't use it on real HTML or JavaScript.
 - The report has a row for each kind of section, so two scripts share a row.
@@ -31,7 +53,9 @@ It has been measured at about 150 MB a second, in about 1 MB of memory, on pages
 - `-o` replaces its file even when the page comes from a pipe, which doesn't say where its bytes came from. So `cat page | shrink -o page` loses the page's comments, and `cat typo | shrink -o out` empties out.
 - Standard output doesn't wait until the whole page is accepted, so `shrink broken > out` leaves a part of a page there.
 - `shrink page > page` is refused too late, since the shell has emptied the file by then.
-- Ctrl-C leaves the old output whole, and a hidden `.NAME.….saving~` beside it until the next save to that name. Take care not to upload that.
+- Ctrl-C leaves the old output whole, and a hidden `.NAME.….saving~` beside it until the next save to that name. Take care not to upload that: a site's total doesn't count hidden files.
+- A site's files are replaced one by one, so a run that's stopped, or exits with 2, may leave some old and some new.
+- A folder that's mounted in two places is only recognized if the output folder exists already, and isn't in a hidden folder of the site. So don't name a new output folder through a second mount of the site.
 
 ## What's proved
 These hold for every page, however its reads are cut, as long as nothing changes it meanwhile. They run from the bytes that the input holds to the bytes that are handed to the writer (`shrink` in src/streaming.stet).
@@ -41,11 +65,19 @@ These hold for every page, however its reads are cut, as long as nothing changes
 - A page is refused just when it has a mistake, unless reading or writing fails first. The line that's given is that of the byte where the first mistake shows.
 - No page can crash the shrinking, apart from the counters below, and the work on each piece ends and allocates no memory. The reader is never asked for more than a piece at once.
 
-These hold of the command (src/main.stet).
+These hold of the command on a single page (src/main.stet).
 - Apart from printing, it changes files only by one save, which replaces a file only once the whole page has been accepted.
 - The savings that it shows are those counts. It shows them just when the save or the printing has succeeded, unless `-q` is given.
-- Apart from its answers to the command line, such as `--help`, it only exits with 0 once the page has been accepted and its output written.
-- It exits with 1 when it refuses a page for a mistake, and with 2 when it stops because reading or writing failed.
+- The size that's compared with the allowance is the number of bytes that were handed to the writer.
+
+These hold of the command on a site, for the files that were listed. Listing them, and telling a page by its name, are only tested.
+- Apart from printing, it changes nothing without `-o`. With it, it changes nothing until every page has been accepted, and the standard library has said that neither folder is within the other. So a run that's refused for a mistake changes nothing.
+- Then it only makes folders and saves files, and only saves them through the output folder that it opened.
+- Each file is counted once, and the total is the sum of those counts. The report is only shown once any output has been written.
+
+These hold of both.
+- Apart from its answers to the command line, such as `--help`, it only exits with 0 once every page has been accepted and any output written, with a total that's within any allowance. A run that finishes with a larger total exits with 3.
+- It exits with 1 when it refuses a page for a mistake, and with 2 when it refuses an output folder, or stops because reading or writing failed.
 
 ### Where the proofs stop
 - "Reads", "section" and "mistake" mean by the program's own lexer tables, nesting stack and gap rules (src/reading.stet). The proofs rest on a few laws of those tables, which each build checks for every entry.
@@ -55,13 +87,19 @@ These hold of the command (src/main.stet).
 ## What's only tested
 - That those tables and rules are FORMAT.md's, such as where a string, a statement or a section ends. Every byte in every state of the lexer is compared with a separate plain reader, src/model.tests, and so are generated, damaged and truncated pages. That compares their tokens, each section's counts, and a mistake's problem and line.
 - That no comment or spare blank is left, and that a second shrinking changes nothing.
-- Which problem a mistake is said to be, and the text of the messages and of the report, with its subtractions and percentages.
-- The whole command's memory. test/memory.sh compares its peak on pages of about 1 MB and 120 MB, through files and pipes, so it would miss growth of under 4 MB. It's skipped without GNU time.
-- That a page which changes during a run is noticed. That goes by its file's size and time, so it misses a change that keeps both, or one behind a pipe.
+- Which problem a mistake is said to be, and the text of the messages and of the report, with its subtractions, percentages and order.
+- How an allowance is read, and that its line is shown, with the right numbers.
+- That each of a site's files is counted at its real size, and comes out as it would alone, or byte for byte. Generated sites are compared with runs on their single files.
+- That the site is never changed, through links, twins, `..` or standard output. A second mount is only tested with made-up listings.
+- That every page with a mistake is named, and that a link or a pipe is refused.
+- The whole command's memory. test/memory.sh compares its peak on pages of about 1 MB and 120 MB, through files and pipes and in a site, so it would miss growth of under 4 MB. It's skipped without GNU time.
+- That a page or a site's file which changes during a run is noticed. That goes by its file's size and time, so it misses a change that keeps both, or one behind a pipe.
 - That the files it opens are the ones that were named, that the output isn't the page, and that a save is whole or not at all, through crashes and two runs at once.
 
 ## What's checked at run time
-The counters are checked for overflow, which takes a page of 2^56 bytes. The limits in package.stet keep it to the page, the file that `-o` names and the standard streams.
+The counters are checked for overflow, which takes a page or a site of 2^56 bytes. The limits in package.stet keep it to reading the page or the site, to changing what `-o` names, and to the standard streams.
+
+After a site is written, the output folder is listed again. The run only succeeds if that has just the measured files, at their measured sizes, so the total is then what's there to upload.
 
 ## Where things are
 | In src/ | Its job |
@@ -74,4 +112,7 @@ The counters are checked for overflow, which takes a page of 2^56 bytes. The lim
 | shrinker.stet, savings.stet | A whole page, its lines and its savings |
 | streaming.stet | The loop that reads the pieces and writes them out |
 | reading.stet, proofs/ | What a page reads as, and why shrinking keeps that |
+| listing.stet, site.stet | What a folder holds, and reading a site's files |
+| upload.stet | What the output folder may hold, and writing it |
+| site_savings.stet, allowance.stet | A site's report, and whether a total fits |
 | main.stet | The command |

@@ -1,7 +1,7 @@
 # Notes
 
 ## Open questions
-- Should a site be refused when standard error is a file in its folder, as with `2>> site/log`? Today its messages go there, which rule 10 could be read to forbid. A refusal would have to be silent.
+- May one blank stay between a `<`, or a script's `/`, and a credit? The ticket drops every blank in a credit's gap, but `a < /*! c */ b` would then hold `</`, and `a / /*! c */ b` would hold `//`, which turns the rest of its line into a comment. Both break rule 1, so today that blank stays.
 
 ## Rules that must always hold
 1. My shrunk page reads as exactly the same tokens and statement endings as the one I wrote, apart from comments.
@@ -13,8 +13,10 @@
 7. The output never lands on the file that my page is being read from.
 8. If I save my page during a run, the run stops or shrinks one whole version, never a mixture.
 9. I'm told that it fits only if it does: the total is exactly the bytes that I'd upload, and with an allowance, exit 0 means that they're within it.
-10. Nothing in my site's own folder is ever created, changed or removed.
+10. Nothing in my site's own folder is ever created, changed or removed, except by messages that I send there myself, as with `2>> site/log`.
 11. One page with a mistake leaves my whole output folder as it was.
+12. Every credit that I wrote is in my shrunk page, byte for byte and in order, however long it is.
+13. Keeping credits makes no difference to how a page with no credit shrinks.
 
 ## Other rules
 - Shrinking a page that's already shrunk changes nothing.

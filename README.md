@@ -55,6 +55,7 @@ When it's too big, the output is still written, and it exits with 3. `-q` leaves
 - `shrink page > page` is refused too late, since the shell has emptied the file by then.
 - Ctrl-C leaves the old output whole, and a hidden `.NAME.….saving~` beside it until the next save to that name. Take care not to upload that: a site's total doesn't count hidden files.
 - A site's files are replaced one by one, so a run that's stopped, or exits with 2, may leave some old and some new.
+- Standard error goes wherever you send it, even into the site. So `2>> site/log` adds any messages to a file of the site.
 - A folder that's mounted in two places is only recognized if the output folder exists already, and isn't in a hidden folder of the site. So don't name a new output folder through a second mount of the site.
 
 ## What's proved

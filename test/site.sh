@@ -78,3 +78,10 @@ if [ -w /dev/full ]; then
   expect_exit 2 site --allowance 1M > /dev/full
   expect_exit 2 site -q --allowance 0 > /dev/full
 fi
+
+# Messages go wherever standard error is sent, even into the site.
+printf '<!x' > site/broken.fan
+code=0
+"$PROGRAM" site 2>> site/log || code=$?
+[ $code = 1 ]
+grep -q '^shrink: broken.fan: line 1: ' site/log

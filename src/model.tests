@@ -4,8 +4,11 @@ import ./tokens { Problem }
 
 pub type Item = token(List<u8>) | space | statement_end
 
+// A token's bytes, and the blank that the gap before them becomes if it's kept.
+pub data Piece { bytes: List<u8>, blank: u8 }
+
 // `sizes` has the bytes in each kind of section, by its name.
-pub data Reading { items: List<Item>, sizes: Map<Text, Int> }
+pub data Reading { items: List<Item>, pieces: List<Piece>, sizes: Map<Text, Int> }
 
 // `line` is none if the page ends too soon.
 pub data Malformed { problem: Problem, line: Int? }
@@ -14,6 +17,7 @@ type Reader {
   page: [u8],
   rest: [u8],
   items: List<Item> = [],
+  pieces: List<Piece> = [],
   sizes: Map<Text, Int> = Map.of_pairs([("style", 0), ("script", 0), ("pre", 0)]),
   last: [u8] = "",  // the last token
   gap: [u8] = "",   // the gap after it
@@ -24,7 +28,7 @@ pub fn read(page: [u8]) -> Reading fails Malformed {
   var reader = Reader { page, rest: page }
   reader.markup()
   reader.sizes["markup"] = page.size - reader.sizes.values().sum()
-  Reading { items: reader.items, sizes: reader.sizes }
+  Reading { items: reader.items, pieces: reader.pieces, sizes: reader.sizes }
 }
 
 // A mistake that shows `ahead` bytes into the rest of the page.
@@ -38,6 +42,10 @@ fn cut_short(problem: Problem) -> Malformed { Malformed { problem, line: none } 
 const blanks = " \t\r\n"
 
 fn has_line_break(gap: [u8]) -> Bool { gap.has('\n') or gap.has('\r') }
+
+fn blank_for(gap: [u8]) -> u8 {
+  if has_line_break(gap) { '\n' } else { ' ' }
+}
 
 fn Reader.sees(self, text: [u8]) -> Bool { @rest.first_items(text.size).equals_no_case_ascii(text) }
 
@@ -76,6 +84,7 @@ fn Reader.string_size(self, has_escapes: Bool) -> Int {
 fn Reader.token(edit self, size: Int) {
   @last = @rest[..size]
   @items.push(:token(copy @last))
+  @pieces.push(Piece { bytes: copy @last, blank: blank_for(@gap) })
   @rest = @rest[size..]
 }
 
@@ -227,7 +236,7 @@ fn Reader.script(edit self) -> Int {
 }
 
 test "the model reads a page as FORMAT.md says" {
-  Reading { items, sizes } = read("a  <script>b++ // c\n(\n)</script>")
+  Reading { items, sizes, .. } = read("a  <script>b++ // c\n(\n)</script>")
   shown = items.map(item => match item {
     :token(bytes) => bytes.utf8_lossy()
     :space => "SPACE"

@@ -56,7 +56,7 @@ fn items_of(page: [u8]) -> List<model.Item>? {
 
 // Expects all of the rules to hold of a page, as the model reads it.
 fn check_rules(page: [u8], piece_size: Size = max_piece_size) {
-  model.Reading { items, sizes } = model.read(page) catch wrong {
+  model.Reading { items, pieces, sizes } = model.read(page) catch wrong {
     expect mistake_in(page, piece_size) == Mistake { problem: wrong.problem, line: wrong.line }
     return
   }
@@ -76,15 +76,14 @@ fn check_rules(page: [u8], piece_size: Size = max_piece_size) {
 
   // Nothing is left between two tokens but a single blank that the page can't do without.
   var at = 0
-  for item in items {
-    :token(token) = item else continue
-    if not shrunk[at..].starts_with(token) {
-      expect shrunk[at] is ' ' | '\n'
+  for piece in pieces {
+    if not shrunk[at..].starts_with(piece.bytes) {
+      expect shrunk[at] == piece.blank
       expect items_of(concat([shrunk[..at], shrunk[at + 1..]])) != items
       at += 1
     }
 
-    at += token.size
+    at += piece.bytes.size
   }
 
   expect at == shrunk.size

@@ -12,6 +12,7 @@ pub type Place =
   | blank
   | markup_comment(MarkupComment)
   | code_comment(CodeComment)
+  | credit(is_after_star: Bool)
   | undecided     // a token, unless the next byte makes it open a comment
   | whole(Token)  // a token that can't get any longer
   | word(Token)
@@ -38,6 +39,7 @@ pub fn State.extended(self, byte: u8) -> State? fails Problem {
     :blank | :whole(_) => none
     :markup_comment(part) => @at(in_markup_comment(part, byte))
     :code_comment(part) => @at(in_code_comment(part, byte))
+    :credit(is_after_star) => @at(in_credit(is_after_star, byte))
     :undecided if @mode is :text => after_angle(byte)
     :undecided => @at(try after_operator(@mode, "/", byte))
     :operator(so_far) => @at(try after_operator(@mode, so_far, byte))
@@ -82,7 +84,7 @@ fn in_string(mode: Mode, quote: u8, byte: u8) -> Place {
 // Returns the kind of the current token if it were to end here, or none in a gap.
 pub fn State.token(self) -> Token? {
   match @place {
-    :blank | :markup_comment(_) | :code_comment(_) => none
+    :blank | :markup_comment(_) | :code_comment(_) | :credit(_) => none
     :whole(token) | :word(token) => token
     :undecided => if @mode is :text { :word } else { :operator }
     :number => :word
@@ -95,7 +97,8 @@ pub fn State.token(self) -> Token? {
 // Returns what's wrong with a page that stops here.
 pub fn State.problem(self) -> Problem? {
   match (@place, @mode) {
-    (:markup_comment(_) | :code_comment(:block | :star), _) => :unclosed_comment
+    (:markup_comment(_) | :code_comment(:opened | :block | :star), _) => :unclosed_comment
+    (:credit(_), _) => :unclosed_comment
     (:string(_) | :escape(_) | :escaped_cr(_), _) => :unclosed_string
     (_, :style | :script | :pre) => :unclosed_section
     (_, :tag(_)) => :unclosed_tag

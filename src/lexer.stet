@@ -24,6 +24,8 @@ pub type Role =
   | open_comment  // shows that the held byte began a comment
   | blank         // a part of a gap
   | line_break    // a line break in a gap
+  | credit        // a part of a credit, from its `!` to its last `/`
+  | credit_break  // a line break in a credit
   | refuse(Problem)
 
 pub data Move { role: Role, next: State }
@@ -57,6 +59,8 @@ fn follow(state: grammar.State, byte: u8) -> (Role, grammar.State) {
     if extends { :extend } else { :start }
   } else if extends and state.place is :undecided {
     :open_comment
+  } else if state.place is :credit(_) or next.place is :credit(_) {
+    if grammar.is_line_break(byte) { :credit_break } else { :credit }
   } else {
     if grammar.is_line_break(byte) { :line_break } else { :blank }
   }

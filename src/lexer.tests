@@ -5,6 +5,8 @@ table sign(role: Role) -> Str {
   :open_comment => "#"
   :blank        => " "
   :line_break   => "n"
+  :credit       => "c"
+  :credit_break => "N"
   :refuse(_)    => "!"
 }
 
@@ -75,6 +77,19 @@ test "strings and comments hide each other, and the closing tag" {
   expect roles_in(tag, `"/*\"</"a`) == "^-------^"
   expect roles_in(tag, "/*/'</\n**/a") == "?#    n   ^"
   expect roles_in(tag, "'\\\r\n'a") == "^----^"
+}
+
+test "a comment that starts with exactly /*! is a credit, up to the next */" {
+  tag = each("<style>", "<script>")
+  expect roles_in(tag, "/*!/'\r\n**/ a") == "?#cccNNccc ^"
+  expect roles_in(tag, "/*!*/a") == "?#ccc^"
+  expect roles_in(tag, each("/* !*/", "/**!*/")) == "?#    "
+  expect facts_after(tag + each("/*", "/*!", "/*!/", "/*!*")).problem == :unclosed_comment
+}
+
+test "/*! is nothing special anywhere else" {
+  opening = each("", "<a ", "<!--", "<pre>", "<style>/* ", "<style>'", "<script>//", "<script>`")
+  expect not roles(opening + "/*! a */").contains("c")
 }
 
 test "mistakes in styles and scripts are named" {

@@ -143,8 +143,8 @@ inline fn Machine.step(edit self, byte: u8, edit out: Output) fails Problem {
     }
     :start => @start_token(byte, move.next, edit out)
     :hold => @held = byte
-    :blank | :open_comment => if @gap is :empty { @gap = :space }
-    :line_break => @gap = :line_break
+    :blank | :open_comment | :credit => if @gap is :empty { @gap = :space }
+    :line_break | :credit_break => @gap = :line_break
     :refuse(problem) => fail problem
   }
 

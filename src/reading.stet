@@ -122,8 +122,11 @@ spec fn Reader.moved(self, move: Move, byte: u8) -> Reader {
     :extend => Reader { ..next, previous: move.next, marks: @marks + [Mark.byte(byte)] }
     :start => next.started(byte, move.next)
     :hold => Reader { ..next, held: byte }
-    :blank | :open_comment => Reader { ..next, gap: if @gap is :empty { :space } else { @gap } }
-    :line_break => Reader { ..next, gap: :line_break }
+    :blank | :open_comment | :credit => Reader {
+      ..next,
+      gap: if @gap is :empty { :space } else { @gap },
+    }
+    :line_break | :credit_break => Reader { ..next, gap: :line_break }
     :refuse(_) => Reader { ..next, is_refused: true }
   }
 }

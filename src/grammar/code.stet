@@ -50,18 +50,24 @@ fn operator_place(spelling: [u8]) -> Place {
 fn after_operator(mode: Mode, so_far: [u8], byte: u8) -> Place? {
   spelling = concat([so_far, [byte]])
   if spelling == "</" { return :closing_tag(spelling.size) }
-  if spelling == "/*" { return :code_comment(:block) }
+  if spelling == "/*" { return :code_comment(:opened) }
   if mode is :style { return none }
   if spelling == "//" { return :code_comment(:line) }
   if long_operators.any(long => long.bytes == spelling) { operator_place(spelling) } else { none }
 }
 
-pub type CodeComment = line | block | star
+// `opened` is just after the `/*`, where a `!` makes the comment a credit.
+pub type CodeComment = line | opened | block | star
 
 table in_code_comment(part: CodeComment, byte: u8) -> Place {
-  :line           | '\n' or '\r' => :blank
-  :line           | _            => :code_comment(:line)
-  :block or :star | '*'          => :code_comment(:star)
-  :star           | '/'          => :blank
-  :block or :star | _            => :code_comment(:block)
+  :line                      | '\n' or '\r' => :blank
+  :line                      | _            => :code_comment(:line)
+  :opened                    | '!'          => :credit(is_after_star: false)
+  :opened or :block or :star | '*'          => :code_comment(:star)
+  :star                      | '/'          => :blank
+  :opened or :block or :star | _            => :code_comment(:block)
+}
+
+fn in_credit(is_after_star: Bool, byte: u8) -> Place {
+  if is_after_star and byte == '/' { :blank } else { :credit(is_after_star: byte == '*') }
 }

@@ -12,7 +12,7 @@ pub fn phase(state: State) -> Phase { phase_table[state] }
 fn all_phases() -> [Phase; max_states] {
   var rows = [Phase { is_gap: false, is_held: false, blank: none }; max_states]
   for row, state in states {
-    is_gap = state.place is :blank | :markup_comment(_) | :code_comment(_)
+    is_gap = state.place is :blank | :markup_comment(_) | :code_comment(_) | :credit(_)
     rows[row].is_gap = is_gap
     rows[row].is_held = state.place is :undecided
     if is_gap or move(u8(row), ' ').role is :blank {
@@ -34,7 +34,7 @@ pub fn role_fits(state: State, byte: u8) -> Bool {
     :start => not to.is_gap and not to.is_held
     :hold => stays_between and to.is_held and not to.is_gap
     :open_comment => from.is_held and stays_between and to.is_gap and not to.is_held
-    :blank | :line_break => stays_between and to.is_gap and not to.is_held
+    :blank | :line_break | :credit | :credit_break => stays_between and to.is_gap and not to.is_held
     :refuse(_) => true
   }
 }

@@ -6,7 +6,7 @@ A page is read as bytes, so UTF-8 and one-byte encodings such as Latin-1 pass th
 ## Gaps
 A *blank* is a space, a tab or a line break, and a *line break* is LF or CR. A *gap* is a run of blanks and comments between two tokens. A comment by itself is a gap too, and a line break inside a comment counts.
 
-Each section below says when a gap *reads as a space* or *ends a statement*. Such a gap is kept, and so is one whose neighbors would run together without it. A kept gap becomes one byte: LF if it had a line break, and otherwise a space. Every other gap is dropped, including those at the page's two ends.
+Each section below says when a gap *reads as a space* or *ends a statement*. Such a gap is kept, and so is one whose neighbors would run together without it. A kept gap becomes one byte: LF if it had a line break, and otherwise a space. Every other gap is dropped, including those at the page's two ends. A gap with a [credit](#credits) in it is treated differently.
 
 ## Markup
 - A comment runs from `<!--` to the next `-->`. Any other `<!` is a mistake.
@@ -26,6 +26,18 @@ Everything up to the first `</pre>` is kept as it is.
 - A string is in `"` or `'`. A backslash escapes the next byte, and a line break that isn't escaped is a mistake. An escaped CR LF counts as one line break.
 - A token that starts with `</` has to be the section's closing tag. Inside a string or a comment, that tag is only text.
 - `( )`, `[ ]` and `{ }` have to pair up within the section, at most 256 deep.
+
+### Credits
+A comment that starts with exactly `/*!` is a *credit*, and is kept byte for byte, where it stood. `/*!*/` is one too. `/* !`, `//!` and `<!--!` start ordinary comments, and `/*!` inside another comment, a string, markup or preformatted text is nothing special.
+
+A credit is still a comment, so it's a part of a gap, it ends at the next `*/`, and one that's never closed is a mistake. It keeps its neighbors apart and can read as a space, so the blanks and ordinary comments in its gap are dropped:
+
+    nav /*! a */ a                    becomes  nav/*! a */a
+    let /*! a */ /* x */ /*! b */ n   becomes  let/*! a *//*! b */n
+
+There are two exceptions.
+- If the gap ends a statement, and none of its credits has a line break in it, one LF follows the last of them.
+- After the token `<`, or a script's `/`, a credit's own `/` would make a `</` or a `//`. So what's between that token and the credit becomes one byte, as a kept gap does: `a / /*! b */ c` becomes `a/ /*! b */c`.
 
 ### Styles
 Each of `( ) [ ] { } : ; , + > ~ / ! = <` is a token. A word is a run of any other bytes but blanks and quotes, such as `.fan-club`, `#f0f` or `-1.5em`.

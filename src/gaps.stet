@@ -9,6 +9,10 @@ pub type Gap = empty | space | line_break
 
 pub type Meaning = nothing | space | statement_end
 
+pub fn Gap.with_space(self) -> Gap {
+  if self is :empty { :space } else { self }
+}
+
 pub fn Gap.meaning(self, mode: Mode, previous: Token, next: Token, level: Level) -> Meaning {
   // Tokens that touch are never given a space or a statement ending.
   claim if self is :empty { result is :nothing }

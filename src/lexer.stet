@@ -28,6 +28,18 @@ pub type Role =
   | credit_break  // a line break in a credit
   | refuse(Problem)
 
+// What has been read that can't be written or dropped until the next byte has been seen.
+pub type Held =
+  | nothing
+  | byte(u8)  // a `/` or a `<` that may turn out to open a comment
+  | opener    // the first two bytes of a comment that may turn out to be a credit
+
+pub table Held.size(self) -> Int {
+  :nothing => 0
+  :byte(_) => 1
+  :opener  => 2
+}
+
 pub data Move { role: Role, next: State }
 
 // `token` is the current token's kind, and `problem` is why the page can't end here.

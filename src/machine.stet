@@ -1,17 +1,18 @@
-// Copies a page's tokens, and keeps one byte of each gap that's needed.
-import ./gaps { Gap }
-import ./lexer
+// Copies a page's tokens and credits, and keeps one byte of each gap that's needed.
+import ./gaps { Gap, Meaning }
+import ./lexer { Held }
 import ./nesting { Nesting }
 import ./output { Output }
 import ./reading { Reader, has_mistake, is_in_one_section, kept_so_far, reader_after, reading_of }
-import ./tokens { Problem, Section }
+import ./tokens { Problem, Section, Token }
 
 // All that has to be remembered of the page so far.
 pub type Machine {
   state: lexer.State,
   previous: lexer.State,  // the state at the last byte of the last token that was written
-  gap: Gap,               // what has been skipped since that token
-  held: u8?,              // a `/` or a `<` that may turn out to open a comment
+  gap: Gap,               // what has been read since that token
+  written_gap: Gap,       // what has been written since it, which is empty until there's a credit
+  held: Held,
   nesting: Nesting,
   pub readonly page: ProofOnly<List<u8>> = proof_only([]),
 }
@@ -22,7 +23,7 @@ pub spec fn Machine.is_reading(self) -> Bool { @is_at(reader_after(@page)) }
 spec fn Machine.is_at(self, reader: Reader) -> Bool {
   not reader.is_refused
     and (@state, @previous, @gap, @held) == (reader.state, reader.previous, reader.gap, reader.held)
-    and @nesting == reader.nesting
+    and (@written_gap, @nesting) == (reader.written_gap, reader.nesting)
 }
 
 // `at` is the offset in the input of the byte at which the problem showed.
@@ -35,7 +36,8 @@ pub fn Machine.new() -> Machine {
     state: lexer.first_state,
     previous: lexer.first_state,
     gap: :empty,
-    held: none,
+    written_gap: :empty,
+    held: :nothing,
     nesting: Nesting(),
   }
 }
@@ -43,7 +45,7 @@ pub fn Machine.new() -> Machine {
 pub fn Machine.section(self) -> Section { lexer.section(@state) }
 
 // How many of the bytes that were read may still have to be written.
-pub fn Machine.pending(self) -> Int { Int(@gap is not :empty) + Int(@held is not none) }
+pub fn Machine.pending(self) -> Int { Int(@gap != @written_gap) + @held.size() }
 
 // Whether the output has grown by just what's kept of the bytes that the page has grown by.
 pub spec fn has_kept(old_page: [u8], page: [u8], old_out: [u8], out: [u8]) -> Bool {
@@ -116,7 +118,7 @@ pub fn Machine.finish(edit self, edit out: Output) fails Problem {
   claim never panics
 
   if lexer.facts(@state).problem is some(problem) { fail problem }
-  if @held.take() is some(first) { @start_token(first, @state, edit out) }
+  if replace(edit @held, :nothing) is :byte(first) { @start_token(first, @state, edit out) }
 }
 
 inline fn Machine.step(edit self, byte: u8, edit out: Output) fails Problem {
@@ -131,9 +133,14 @@ inline fn Machine.step(edit self, byte: u8, edit out: Output) fails Problem {
 
   @page = proof_only(@page + [byte])
   move = lexer.move(@state, byte)
-  if @held.take() is some(first) and move.role is not :open_comment {
+  match replace(edit @held, :nothing) {
+    :nothing => {}
+    :byte(_) if move.role is :open_comment => @held = :opener
     // The second byte can change the token's kind, as when `<` becomes `<b`.
-    @start_token(first, if move.role is :extend { move.next } else { @state }, edit out)
+    :byte(first) => {
+      @start_token(first, if move.role is :extend { move.next } else { @state }, edit out)
+    }
+    :opener => if move.role is :credit { @start_credit(edit out) }
   }
 
   match move.role {
@@ -142,9 +149,16 @@ inline fn Machine.step(edit self, byte: u8, edit out: Output) fails Problem {
       @previous = move.next
     }
     :start => @start_token(byte, move.next, edit out)
-    :hold => @held = byte
-    :blank | :open_comment | :credit => if @gap is :empty { @gap = :space }
-    :line_break | :credit_break => @gap = :line_break
+    :hold => @held = :byte(byte)
+    :open_comment => {}
+    :blank => @gap = @gap.with_space()
+    :line_break => @gap = :line_break
+    :credit => out.push(byte)
+    :credit_break => {
+      out.push(byte)
+      @gap = :line_break
+      @written_gap = :line_break
+    }
     :refuse(problem) => fail problem
   }
 
@@ -155,17 +169,38 @@ inline fn Machine.step(edit self, byte: u8, edit out: Output) fails Problem {
 inline fn Machine.start_token(edit self, first: u8, state: lexer.State, edit out: Output)
     fails Problem {
   token = lexer.facts(state).token
-  if @gap is not :empty {
-    before = lexer.facts(@previous)
-    would_join = lexer.move(@previous, first).role is not :start | :hold
-    if would_join
-        or @gap.meaning(before.mode, before.token, token, @nesting.innermost()) is not :nothing {
-      out.push(if @gap is :line_break { '\n' } else { ' ' })
-    }
+  if @gap != @written_gap
+      and (@would_join(first) or @meaning_of(@gap, token) != @meaning_of(@written_gap, token)) {
+    @write_gap(edit out)
   }
 
   out.push(first)
   @gap = :empty
+  @written_gap = :empty
   @previous = state
   @nesting.follow(token)
+}
+
+// Writes a credit's `/*`. That needs a blank before it only where it would make a `</` or a `//`.
+inline fn Machine.start_credit(edit self, edit out: Output) {
+  if @gap != @written_gap and @would_join('/') { @write_gap(edit out) }
+  out.push('/')
+  out.push('*')
+  @gap = @gap.with_space()
+  @written_gap = @written_gap.with_space()
+}
+
+// Whether this byte would run together with the last token, if it were written next.
+inline fn Machine.would_join(self, first: u8) -> Bool {
+  @written_gap is :empty and lexer.move(@previous, first).role is not :start | :hold
+}
+
+inline fn Machine.meaning_of(self, gap: Gap, next: Token) -> Meaning {
+  before = lexer.facts(@previous)
+  gap.meaning(before.mode, before.token, next, @nesting.innermost())
+}
+
+inline fn Machine.write_gap(edit self, edit out: Output) {
+  out.push(if @gap is :line_break { '\n' } else { ' ' })
+  @written_gap = @gap
 }

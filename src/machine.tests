@@ -50,6 +50,26 @@ test script {
   "a = ' /* \\' ' + ` \n </script> `" => "a=' /* \\' '+` \n </script> `"
 }
 
+test "a credit stays where it stood, and the rest of its gap goes" {
+  expect style("nav /*! a */ a") == "nav/*! a */a"
+  expect style("a\n/*!*/\nb") == "a/*!*/b"
+  expect script("let /*! a */ /* x */ /*! b */ n") == "let/*! a *//*! b */n"
+  expect script("a +\n/*! b */\n+ c") == "a+/*! b */+c"
+}
+
+test "an LF follows the credits in a gap that ends a statement, unless one has a line break" {
+  expect script("a\r/*! b */ /*! c */ d") == "a/*! b *//*! c */\nd"
+  expect script("a /*! b */ /*\n*/ c") == "a/*! b */\nc"
+  expect script("a\n/*! b\r*/\n/*! c */\nd") == "a/*! b\r*//*! c */d"
+}
+
+test "a blank stays before a credit that would otherwise make a </ or a //" {
+  expect script("a /  /*! b */ /*! c */ d") == "a/ /*! b *//*! c */d"
+  expect script("a < // b\n /*! c */ d") == "a<\n/*! c */d"
+  expect script("a << /*! b */ c") == "a<</*! b */c"
+  expect style("a < /*! b */ c / /*! d */ e") == "a< /*! b */c//*! d */e"
+}
+
 test "a run stops after the tag that changes the section" {
   var machine = Machine(), out = Output()
   expect machine.run("<b><style>a>b</style>", edit out) == 10

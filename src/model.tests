@@ -2,10 +2,10 @@
 // only the names of the problems.
 import ./tokens { Problem }
 
-pub type Item = token(List<u8>) | space | statement_end
+pub type Item = token(List<u8>) | credit(List<u8>) | space | statement_end
 
-// A token's bytes, and the blank that the gap before them becomes if it's kept.
-pub data Piece { bytes: List<u8>, blank: u8 }
+// A token or a credit, and the blank that may stand before it in the shrunk page.
+pub data Piece { bytes: List<u8>, blank: u8? }
 
 // `sizes` has the bytes in each kind of section, by its name.
 pub data Reading { items: List<Item>, pieces: List<Piece>, sizes: Map<Text, Int> }
@@ -88,6 +88,13 @@ fn Reader.token(edit self, size: Int) {
   @rest = @rest[size..]
 }
 
+// A statement's LF comes after its credits, so the only blank before one is for a `<` or a `/`.
+fn Reader.credit(edit self, size: Int, gap_before: [u8]) {
+  blank: u8? = if @last == "<" or @last == "/" { blank_for(gap_before) } else { none }
+  @items.push(:credit(copy @rest[..size]))
+  @pieces.push(Piece { bytes: copy @rest[..size], blank })
+}
+
 // Returns false at the end of the page.
 fn Reader.skip_gap(edit self, section: Str) -> Bool {
   start = @rest
@@ -100,6 +107,7 @@ fn Reader.skip_gap(edit self, section: Str) -> Bool {
       else => break
     }
 
+    if @sees("/*!") { @credit(size, start[..start.size - @rest.size]) }
     @rest = @rest[size..]
   }
 
@@ -238,13 +246,18 @@ fn Reader.script(edit self) -> Int {
 test "the model reads a page as FORMAT.md says" {
   Reading { items, sizes, .. } = read("a  <script>b++ // c\n(\n)</script>")
   shown = items.map(item => match item {
-    :token(bytes) => bytes.utf8_lossy()
+    :token(bytes) | :credit(bytes) => bytes.utf8_lossy()
     :space => "SPACE"
     :statement_end => "END"
   })
 
   expect shown.join(" ") == "a SPACE <script > b ++ END ( ) </script>"
   expect sizes == Map.of_pairs([("markup", 11), ("style", 0), ("script", 21), ("pre", 0)])
+}
+
+test "the model reads a credit as a part of its gap" {
+  items = read("<script>a /* /*! */ /*!\n*/ b</script>").items
+  expect items[3..6] == [:credit(copy "/*!\n*/".bytes), :statement_end, :token(['b'])]
 }
 
 test "the model names a mistake and its line" {

@@ -1,14 +1,14 @@
 // What a page reads as, and the rule that shrinking doesn't change it. Only claims use this.
 import ./gaps { Gap, Meaning }
-import ./lexer { Move, State }
+import ./lexer { Held, Move, State }
 import ./nesting { Nesting }
 import ./tokens { Section, Token }
 
 part proofs/same_reading, proofs/same_sections
 
 // A token reads as what the gap before it means and its own kind, and then each of its bytes.
-// Strings and preformatted text are tokens too.
-pub type Mark = token(after: Meaning, kind: Token) | byte(u8)
+// Strings and preformatted text are tokens too. A credit reads as each of its bytes.
+pub type Mark = token(after: Meaning, kind: Token) | byte(u8) | credit(u8)
 
 // Returns none if the page has a mistake.
 pub spec fn reading_of(page: [u8]) -> [Mark]? { reader_after(page).final_marks() }
@@ -57,7 +57,7 @@ pub spec fn is_in_one_section(start: [u8], more: [u8]) -> Bool {
   is_in_one_section(start, earlier) and section_after(start + earlier) == section_after(start)
 }
 
-// The page without its comments and its spare blanks.
+// The page without its ordinary comments and its spare blanks.
 pub spec fn shrunk(page: [u8]) -> [u8] {
   reader = reader_after(page)
   kept_so_far(page) + reader.released_bytes(reader.state)
@@ -78,7 +78,8 @@ pub spec data Reader {
   state: State = lexer.first_state,
   previous: State = lexer.first_state,
   gap: Gap = :empty,
-  held: u8? = none,
+  written_gap: Gap = :empty,
+  held: Held = :nothing,
   nesting: Nesting = Nesting(),
   is_refused: Bool = false,
   marks: List<Mark> = [],
@@ -97,10 +98,11 @@ pub spec fn Reader.after(self, byte: u8) -> Reader {
   opaque
 
   move = lexer.move(@state, byte)
-  ready = if move.role is :open_comment {
-    Reader { ..self, held: none }
-  } else {
-    @released(@held_as(move))
+  ready = match (@held, move.role) {
+    (:byte(_), :open_comment) => Reader { ..self, held: :opener }
+    (:opener, :credit) => @in_credit()
+    (:opener, _) => Reader { ..self, held: :nothing }
+    else => @released(@held_as(move))
   }
 
   ready.moved(move, byte)
@@ -113,7 +115,19 @@ spec fn Reader.held_as(self, move: Move) -> State {
 
 // The reader once a held byte has turned out to start a token.
 spec fn Reader.released(self, state: State) -> Reader {
-  if @held is some(first) { @started(first, state) } else { self }
+  if @held is :byte(first) { @started(first, state) } else { self }
+}
+
+// The reader once a held `/*` has turned out to start a credit.
+spec fn Reader.in_credit(self) -> Reader {
+  written_gap = if @keeps_gap_before_credit() { @gap } else { @written_gap }
+  Reader {
+    ..self,
+    gap: @gap.with_space(),
+    written_gap: written_gap.with_space(),
+    held: :nothing,
+    marks: @marks + [Mark.credit('/'), Mark.credit('*')],
+  }
 }
 
 spec fn Reader.moved(self, move: Move, byte: u8) -> Reader {
@@ -121,12 +135,17 @@ spec fn Reader.moved(self, move: Move, byte: u8) -> Reader {
   match move.role {
     :extend => Reader { ..next, previous: move.next, marks: @marks + [Mark.byte(byte)] }
     :start => next.started(byte, move.next)
-    :hold => Reader { ..next, held: byte }
-    :blank | :open_comment | :credit => Reader {
+    :hold => Reader { ..next, held: :byte(byte) }
+    :open_comment => next
+    :blank => Reader { ..next, gap: @gap.with_space() }
+    :line_break => Reader { ..next, gap: :line_break }
+    :credit => Reader { ..next, marks: @marks + [Mark.credit(byte)] }
+    :credit_break => Reader {
       ..next,
-      gap: if @gap is :empty { :space } else { @gap },
+      gap: :line_break,
+      written_gap: :line_break,
+      marks: @marks + [Mark.credit(byte)],
     }
-    :line_break | :credit_break => Reader { ..next, gap: :line_break }
     :refuse(_) => Reader { ..next, is_refused: true }
   }
 }
@@ -139,7 +158,7 @@ spec fn Reader.started(self, first: u8, state: State) -> Reader {
     previous: state,
     nesting: nesting else @nesting,
     is_refused: @is_refused or nesting is none,
-    marks: @marks + [Mark.token(@meaning_before(token), token), Mark.byte(first)],
+    marks: @marks + [Mark.token(@meaning_of(@gap, token), token), Mark.byte(first)],
   }
 }
 
@@ -151,9 +170,9 @@ spec fn followed(nesting: Nesting, token: Token) -> Nesting? {
   next
 }
 
-spec fn Reader.meaning_before(self, token: Token) -> Meaning {
+spec fn Reader.meaning_of(self, gap: Gap, token: Token) -> Meaning {
   before = lexer.facts(@previous)
-  @gap.meaning(before.mode, before.token, token, @nesting.innermost())
+  gap.meaning(before.mode, before.token, token, @nesting.innermost())
 }
 
 spec fn Reader.final_marks(self) -> [Mark]? {
@@ -182,21 +201,34 @@ pub spec fn Reader.kept(self, byte: u8) -> [u8] {
     :open_comment => []
     :extend => @released_bytes(state) + [byte]
     :start => @released_bytes(state) + @released(state).first_bytes(byte, move.next)
+    :credit if @held is :opener => @gap_bytes(@keeps_gap_before_credit()) + ['/', '*', byte]
+    :credit | :credit_break => @released_bytes(state) + [byte]
     else => @released_bytes(state)
   }
 }
 
 spec fn Reader.released_bytes(self, state: State) -> [u8] {
-  if @held is some(first) { @first_bytes(first, state) } else { [] }
+  if @held is :byte(first) { @first_bytes(first, state) } else { [] }
 }
 
 // What's kept of the gap before a token, and then the token's first byte.
 spec fn Reader.first_bytes(self, first: u8, state: State) -> [u8] {
-  if not @keeps_gap(first, state) { return [first] }
-  [if @gap is :line_break { '\n' } else { ' ' }, first]
+  @gap_bytes(@keeps_gap(first, state)) + [first]
+}
+
+spec fn Reader.gap_bytes(self, is_kept: Bool) -> [u8] {
+  if not is_kept { return [] }
+  [if @gap is :line_break { '\n' } else { ' ' }]
 }
 
 spec fn Reader.keeps_gap(self, first: u8, state: State) -> Bool {
-  would_join = lexer.move(@previous, first).role is not :start | :hold
-  @gap is not :empty and (would_join or @meaning_before(lexer.facts(state).token) is not :nothing)
+  token = lexer.facts(state).token
+  @gap != @written_gap
+    and (@would_join(first) or @meaning_of(@gap, token) != @meaning_of(@written_gap, token))
+}
+
+spec fn Reader.keeps_gap_before_credit(self) -> Bool { @gap != @written_gap and @would_join('/') }
+
+spec fn Reader.would_join(self, first: u8) -> Bool {
+  @written_gap is :empty and lexer.move(@previous, first).role is not :start | :hold
 }

@@ -8,8 +8,8 @@ import ./reading {
 import ./savings { Savings }
 import ./tokens { Problem, Section }
 
-// A piece's output can begin with a gap and a held byte from earlier pieces.
-pub const max_piece_size = output.capacity - 2
+// A piece's output can begin with a gap and a credit's `/*` from earlier pieces.
+pub const max_piece_size = output.capacity - 3
 
 // `line` is none if the problem only shows at the end of the page.
 pub data Mistake { problem: Problem, line: Int? }
@@ -63,7 +63,7 @@ pub fn Shrinker.feed(edit self, piece: [u8], edit out: Output) fails Mistake {
     invariant @machine.page == old @machine.page + piece[..at]
 
     // So the buffer always has room for the rest of the piece.
-    invariant out.size + @machine.pending() <= at + 2
+    invariant out.size + @machine.pending() <= at + 3
 
     invariant @savings.is_true_of(@machine.page, kept_so_far(@machine.page))
 
@@ -99,7 +99,8 @@ pub fn Shrinker.finish(edit self, edit out: Output) fails Mistake {
   claim succeeds == (reading_of(@page()) is not none)
   claim if fails Mistake { line, .. } { line == mistake_line(@page()) }
 
-  // The output has the same tokens, byte for byte, and the same spaces and statement endings.
+  // The output has the same tokens and credits, byte for byte, and the same spaces and statement
+  // endings.
   claim if succeeds { reading_of(@written) == reading_of(@page()) }
 
   // Preformatted text loses nothing.

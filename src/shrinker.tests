@@ -34,6 +34,12 @@ test "a full piece fits after a pending gap and a held byte" {
   expect shrink(page).page == page.bytes
 }
 
+test "a full piece fits after a pending gap and a credit's first two bytes" {
+  start = "<script>" + "a".repeat(max_piece_size - 12) + "/ /*"
+  page = start + "!".repeat(max_piece_size) + "*/</script>"
+  expect shrink(page).page == page.bytes
+}
+
 test "a mistake has its line, whichever piece it's in" {
   size = each(1, 5, 99)
   expect shrink("a\r\n<script>\n'b\nc'\n", size) fails Mistake {
@@ -74,11 +80,12 @@ fn check_rules(page: [u8], piece_size: Size = max_piece_size) {
 
   expect shrink(shrunk).page == shrunk
 
-  // Nothing is left between two tokens but a single blank that the page can't do without.
+  // Nothing is left between two tokens or credits but a single blank that the page can't do
+  // without.
   var at = 0
   for piece in pieces {
     if not shrunk[at..].starts_with(piece.bytes) {
-      expect shrunk[at] == piece.blank
+      expect piece.blank == shrunk[at]
       expect items_of(concat([shrunk[..at], shrunk[at + 1..]])) != items
       at += 1
     }
@@ -114,11 +121,11 @@ test "the rules hold with a slip at the end of any line of the sample" {
 
 // Each lexer table, with what goes around some input for it, and the fragments that it cares about.
 table Setting | opening: Str | closing: Str    | fragments: Str {
-  text        | ""           | ""              | `a é < 3 > / ! - ' <b> </b> <p> <!----> <!--- --> <pre></pre>`
+  text        | ""           | ""              | `a é < 3 > / ! - ' <b> </b> <p> <!----> <!--- --> <pre></pre> /*!`
   tag         | "<a"         | ">"             | `a é = / "" '>' "\" /**/ pre`
   pre_tag     | "<pre"       | "> a  b </pre>" | `s = / ''`
-  style       | "<style>"    | "</style>"      | `a .b @c : ; , + - * / < ! "" '\'' () [] {} /**/ //`
-  script      | "<script>"   | "</script>"     | `a é 1 . + - * / = ! < > & | ; "" '\'' () {} /**/ //`
+  style       | "<style>"    | "</style>"      | `a .b @c : ; , + - * / < ! "" '\'' () [] {} /**/ /*!*/ //`
+  script      | "<script>"   | "</script>"     | `a é 1 . + - * / = ! < > & | ; "" '\'' () {} /**/ /*!*/ //`
   pre         | "<pre>"      | "</pre>"        | `a < </ </pre </PRE > ' <!-- /*`
 }
 
@@ -128,6 +135,34 @@ test "the rules hold of every pair of fragments, with every kind of gap" {
   for first in setting.fragments.words() {
     for second in setting.fragments.words() {
       check_rules("{setting.opening}{first}{gap}{second}{gap}{setting.closing}")
+    }
+  }
+}
+
+const gap_parts: List<Text> = ["", " ", "\n", "/*\n*/", "// /*!\n", "/*! > */", "/*!\r*/"]
+
+test "the rules hold of gaps with credits, after each kind of token and wherever a piece ends" {
+  tag = each("style", "script")
+  (before, after) = each(
+    ("", ""),
+    ("a", "b"),
+    ("a", ""),
+    ("a +", "+"),
+    ("a++", "()"),
+    ("(a", "b)"),
+    ("a /", "/"),
+    ("a <", "/"),
+    ("a <<", "*"),
+    ("a *", "/"),
+    ("a", ":b"),
+    ("'a'", "<"),
+  )
+
+  for first in gap_parts {
+    for second in gap_parts {
+      for third in gap_parts {
+        check_rules("<{tag}>{before}{first}{second}{third}{after}</{tag}>", piece_size: 1)
+      }
     }
   }
 }
@@ -167,7 +202,7 @@ test "the rules hold of any two bytes of an operator, and a third after a gap" {
 fn any_content(setting: Setting, depth: Int) -> Text {
   var content = ""
   for _ in 0..Sim.below(7) {
-    content.add(sim.one_of(["", "", " ", " \t", "\n", " \r\n ", "\r", "/*\n*/"]))
+    content.add(sim.one_of(["", "", " ", " \t", "\n", " \r\n ", "\r", "/*\n*/", "/*!\n*/"]))
     if depth > 0 and Sim.below(4) == 0 {
       (open, close) = sim.one_of([("(", ")"), ("[", "]"), (`{`, `}`), (` @m {`, `}`), ("`", "`")])
       content.add("{open}{any_content(setting, depth - 1)}{sim.one_of(["", " ", "\n"])}{close}")

@@ -8,16 +8,17 @@ spec fn are_in_step(reader: Reader, echo: Reader) -> Bool {
 
 // The echo may still be holding a `/` or a `<` that the reader already knows to be a token.
 spec fn has_caught_up(reader: Reader, echo: Reader) -> Bool {
-  echo.released(echo.state) == Reader { ..reader, state: reader.previous, gap: :empty, held: none }
-    and (echo.held is none or lexer.phase(echo.state).is_held)
+  echo.released(echo.state)
+      == Reader { ..reader, state: reader.previous, gap: :empty, held: :nothing }
+    and (echo.held is :nothing or lexer.phase(echo.state).is_held)
 }
 
 spec fn Reader.is_consistent(self) -> Bool {
   (now, before) = (lexer.phase(@state), lexer.phase(@previous))
-  if before.is_gap or now.is_held != (@held is not none) { return false }
-  if @gap is :empty and @held is none { return @state == @previous }
+  if before.is_gap or now.is_held != (@held is :byte(_)) { return false }
+  if @gap is :empty and @held is :nothing { return @state == @previous }
   if now.blank is none or now.blank != before.blank { return false }
-  first = @held else return now.is_gap
+  :byte(first) = @held else return now.is_gap
   not now.is_gap and @leads_to(first, Move { role: :hold, next: @state })
 }
 
@@ -34,7 +35,7 @@ proof fn reads_on(page: [u8], more: [u8]) {
 
 // The reader as it would be if the gap before this token were as it's written.
 spec fn Reader.as_written(self, first: u8, state: State) -> Reader {
-  Reader { ..self, held: none, gap: if @keeps_gap(first, state) { @gap } else { :empty } }
+  Reader { ..self, held: :nothing, gap: if @keeps_gap(first, state) { @gap } else { :empty } }
 }
 
 // A gap is kept if its neighbors would join, so the echo sees the token begin in the same state.
@@ -65,7 +66,7 @@ proof fn stays_consistent(reader: Reader, byte: u8) {
 }
 
 proof fn steps_with_nothing_held(reader: Reader, echo: Reader, byte: u8) {
-  require are_in_step(reader, echo), not reader.after(byte).is_refused, reader.held is none
+  require are_in_step(reader, echo), not reader.after(byte).is_refused, reader.held is :nothing
   claim has_caught_up(reader.after(byte), echo.over(reader.kept(byte)))
 
   move = lexer.move(reader.state, byte)
@@ -74,7 +75,7 @@ proof fn steps_with_nothing_held(reader: Reader, echo: Reader, byte: u8) {
 }
 
 proof fn steps_with_a_byte_held(reader: Reader, echo: Reader, first: u8, byte: u8) {
-  require are_in_step(reader, echo), not reader.after(byte).is_refused, reader.held == first
+  require are_in_step(reader, echo), not reader.after(byte).is_refused, reader.held == :byte(first)
   claim has_caught_up(reader.after(byte), echo.over(reader.kept(byte)))
 
   move = lexer.move(reader.state, byte)
@@ -100,7 +101,7 @@ proof fn stays_in_step(page: [u8]) {
     stays_in_step(earlier)
     stays_consistent(reader, byte)
     reads_on(kept_so_far(earlier), reader.kept(byte))
-    if reader.held is some(first) {
+    if reader.held is :byte(first) {
       steps_with_a_byte_held(reader, echo, first, byte)
     } else {
       steps_with_nothing_held(reader, echo, byte)
@@ -112,7 +113,7 @@ proof fn ends_in_step(reader: Reader, echo: Reader) {
   require are_in_step(reader, echo), reader.final_marks() is not none
   claim echo.over(reader.released_bytes(reader.state)).final_marks() == reader.final_marks()
 
-  if reader.held is some(first) {
+  if reader.held is :byte(first) {
     echoes_first_bytes(reader, echo, first, reader.state, Move { role: :hold, next: reader.state })
   } else {
     lexer.laws(reader.state, ' ')

@@ -2,11 +2,11 @@
 // That's because only a `>` changes the section, and by then nothing is waiting to be written.
 part of reading
 
-spec fn Reader.pending(self) -> Int { Int(@gap is not :empty) + Int(@held is not none) }
+spec fn Reader.pending(self) -> Int { Int(@gap != @written_gap) + @held.size() }
 
 spec fn Reader.is_within_section(self) -> Bool {
   lexer.section(@previous) == @section()
-    and @held != '>'
+    and @held != :byte('>')
     and (@section() is not :pre or @pending() == 0)
 }
 

@@ -1,4 +1,5 @@
 // Copies a page's tokens and credits, and keeps one byte of each gap that's needed.
+import hint
 import ./gaps { Gap, Meaning }
 import ./lexer { Held }
 import ./nesting { Nesting }
@@ -133,16 +134,7 @@ inline fn Machine.step(edit self, byte: u8, edit out: Output) fails Problem {
 
   @page = proof_only(@page + [byte])
   move = lexer.move(@state, byte)
-  match replace(edit @held, :nothing) {
-    :nothing => {}
-    :byte(_) if move.role is :open_comment => @held = :opener
-    // The second byte can change the token's kind, as when `<` becomes `<b`.
-    :byte(first) => {
-      @start_token(first, if move.role is :extend { move.next } else { @state }, edit out)
-    }
-    :opener => if move.role is :credit { @start_credit(edit out) }
-  }
-
+  if @held is not :nothing { @settle_held(move, edit out) }
   match move.role {
     :extend => {
       out.push(byte)
@@ -165,34 +157,56 @@ inline fn Machine.step(edit self, byte: u8, edit out: Output) fails Problem {
   @state = move.next
 }
 
+// Writes, drops or goes on holding what's held, as the next byte's move shows it to be.
+inline fn Machine.settle_held(edit self, move: lexer.Move, edit out: Output) fails Problem {
+  match (replace(edit @held, :nothing), move.role) {
+    (:byte(_), :open_comment) => @held = :opener
+
+    // The second byte can change the token's kind, as when `<` becomes `<b`.
+    (:byte(first), :extend) => @start_token(first, move.next, edit out)
+    (:byte(first), _) => @start_token(first, @state, edit out)
+    (:opener, :credit) => @start_credit(edit out)
+    else => {}
+  }
+}
+
 // Writes a token's first byte, after whatever has to stay of the gap before it.
 inline fn Machine.start_token(edit self, first: u8, state: lexer.State, edit out: Output)
     fails Problem {
   token = lexer.facts(state).token
-  if @gap != @written_gap
-      and (@would_join(first) or @meaning_of(@gap, token) != @meaning_of(@written_gap, token)) {
-    @write_gap(edit out)
+  if @gap is not :empty {
+    if @needs_blank(first, token) { @write_gap(edit out) }
+    @gap = :empty
+    @written_gap = :empty
   }
 
   out.push(first)
-  @gap = :empty
-  @written_gap = :empty
   @previous = state
   @nesting.follow(token)
 }
 
 // Writes a credit's `/*`. That needs a blank before it only where it would make a `</` or a `//`.
 inline fn Machine.start_credit(edit self, edit out: Output) {
-  if @gap != @written_gap and @would_join('/') { @write_gap(edit out) }
+  if @gap is not :empty and @written_gap is :empty and @would_join('/') { @write_gap(edit out) }
   out.push('/')
   out.push('*')
   @gap = @gap.with_space()
   @written_gap = @written_gap.with_space()
 }
 
-// Whether this byte would run together with the last token, if it were written next.
+// Credits keep two tokens apart, so then a blank is only needed for a meaning that they lack.
+inline fn Machine.needs_blank(self, first: u8, next: Token) -> Bool {
+  if @written_gap is :empty {
+    return @would_join(first) or @meaning_of(@gap, next) is not :nothing
+  }
+
+  hint.cold_path()
+  @meaning_of(@gap, next) != @meaning_of(@written_gap, next)
+}
+
+// Whether this byte would run together with the last token, if it came straight after it.
 inline fn Machine.would_join(self, first: u8) -> Bool {
-  @written_gap is :empty and lexer.move(@previous, first).role is not :start | :hold
+  lexer.move(@previous, first).role is not :start | :hold
 }
 
 inline fn Machine.meaning_of(self, gap: Gap, next: Token) -> Meaning {

@@ -28,3 +28,18 @@ expected() {
 page | "$PROGRAM" 2> report | cksum > actual
 expected | cksum | diff - actual
 grep -Eq '^total +271,000,041 +141,000,031 ' report || { cat report; exit 1; }
+
+# A credit is kept however long it is, and so are a million of them in one gap.
+credits() {
+  printf '<script> a\n/*!'; run_of '*'; printf '/'; lines_of ' /*! b */ // c'
+  printf 'd /*!'; run_of '\n'; printf '*/ e </script>'
+}
+
+expected_credits() {
+  printf '<script>a/*!'; run_of '*'; printf '/'; lines_of '/*! b */' | tr -d '\n'
+  printf '\nd/*!'; run_of '\n'; printf '*/e</script>'
+}
+
+credits | "$PROGRAM" 2> report | cksum > actual
+expected_credits | cksum | diff - actual
+grep -Eq '^script +115,000,026 +108,000,022 ' report || { cat report; exit 1; }

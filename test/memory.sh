@@ -21,6 +21,7 @@ page() {
   run_of '\n'; run_of a
   printf '<script>"'; run_of /; printf '"'; lines_of 'if ( a ) { b [ 1 ] } // c'; printf '</script>'
   lines_of '<style> a { b : c } </style>'
+  printf '<style>/*!'; run_of a; printf '*/'; lines_of '/*! one of a great many */'; printf '</style>'
 }
 
 measured() { command time -f %M -o peak "$PROGRAM" "$@" 2> report; }

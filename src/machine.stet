@@ -25,6 +25,7 @@ spec fn Machine.is_at(self, reader: Reader) -> Bool {
   not reader.is_refused
     and (@state, @previous, @gap, @held) == (reader.state, reader.previous, reader.gap, reader.held)
     and (@written_gap, @nesting) == (reader.written_gap, reader.nesting)
+    and (@gap is not :empty or @written_gap is :empty)
 }
 
 // `at` is the offset in the input of the byte at which the problem showed.

@@ -223,11 +223,11 @@ spec fn Reader.gap_bytes(self, is_kept: Bool) -> [u8] {
 
 spec fn Reader.keeps_gap(self, first: u8, state: State) -> Bool {
   token = lexer.facts(state).token
-  @gap != @written_gap
+  @gap is not :empty
     and (@would_join(first) or @meaning_of(@gap, token) != @meaning_of(@written_gap, token))
 }
 
-spec fn Reader.keeps_gap_before_credit(self) -> Bool { @gap != @written_gap and @would_join('/') }
+spec fn Reader.keeps_gap_before_credit(self) -> Bool { @gap is not :empty and @would_join('/') }
 
 spec fn Reader.would_join(self, first: u8) -> Bool {
   @written_gap is :empty and lexer.move(@previous, first).role is not :start | :hold

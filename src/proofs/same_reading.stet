@@ -1,5 +1,6 @@
 // One reader follows the page, and its echo follows what's been written. After each byte, the echo
-// is where the reader was at the end of the last token that was written.
+// is where the reader was at the end of the last token, or the last byte of a credit, that was
+// written.
 part of reading
 
 spec fn are_in_step(reader: Reader, echo: Reader) -> Bool {
@@ -8,18 +9,37 @@ spec fn are_in_step(reader: Reader, echo: Reader) -> Bool {
 
 // The echo may still be holding a `/` or a `<` that the reader already knows to be a token.
 spec fn has_caught_up(reader: Reader, echo: Reader) -> Bool {
-  echo.released(echo.state)
-      == Reader { ..reader, state: reader.previous, gap: :empty, held: :nothing }
+  written = Reader {
+    ..reader,
+    state: reader.written_state(),
+    gap: reader.written_gap,
+    held: :nothing,
+  }
+
+  echo.released(echo.state) == written
     and (echo.held is :nothing or lexer.phase(echo.state).is_held)
+}
+
+// The state at the last byte that was written.
+spec fn Reader.written_state(self) -> State {
+  if @written_gap is :empty { return @previous }
+  if lexer.phase(@state).is_credit { @state } else { lexer.phase(@previous).blank else @state }
 }
 
 spec fn Reader.is_consistent(self) -> Bool {
   (now, before) = (lexer.phase(@state), lexer.phase(@previous))
-  if before.is_gap or now.is_held != (@held is :byte(_)) { return false }
+  if before.is_gap or before.is_opened or before.is_credit { return false }
+  if now.is_held != (@held is :byte(_)) or Int(@written_gap) > Int(@gap) { return false }
+  if now.is_opened and @held is not :opener { return false }
+  if now.is_credit and (@held is not :nothing or @written_gap is :empty) { return false }
   if @gap is :empty and @held is :nothing { return @state == @previous }
   if now.blank is none or now.blank != before.blank { return false }
-  :byte(first) = @held else return now.is_gap
-  not now.is_gap and @leads_to(first, Move { role: :hold, next: @state })
+  match @held {
+    :nothing => now.is_gap
+    :byte(first) => not now.is_gap and @leads_to(first, Move { role: :hold, next: @state })
+    :opener =>
+      lexer.is_in_comment(@state) and not (now.is_opened and @gap is :empty and @would_join('/'))
+  }
 }
 
 // Whether this is the move that a byte makes, after the last token and its gap.
@@ -33,29 +53,53 @@ proof fn reads_on(page: [u8], more: [u8]) {
   claim reader_after(page + more) == reader_after(page).over(more)
 }
 
-// The reader as it would be if the gap before this token were as it's written.
-spec fn Reader.as_written(self, first: u8, state: State) -> Reader {
-  Reader { ..self, held: :nothing, gap: if @keeps_gap(first, state) { @gap } else { :empty } }
+// The reader as it would be if its gap were as it's written.
+spec fn Reader.as_written(self, is_kept: Bool) -> Reader {
+  Reader { ..self, held: :nothing, gap: if is_kept { @gap } else { @written_gap } }
 }
 
-// A gap is kept if its neighbors would join, so the echo sees the token begin in the same state.
-proof fn echoes_first_bytes(reader: Reader, echo: Reader, first: u8, state: State, move: Move) {
-  require has_caught_up(reader, echo), reader.leads_to(first, move), move.role is :start | :hold
-  claim echo.over(reader.first_bytes(first, state))
-    == reader.as_written(first, state).moved(move, first)
+// A gap is kept if its neighbors would join, so the echo sees the token or the credit begin in the
+// same state.
+proof fn echoes_first_bytes(reader: Reader, echo: Reader, first: u8, is_kept: Bool, move: Move) {
+  require are_in_step(reader, echo), reader.leads_to(first, move), move.role is :start | :hold
+  require not lexer.phase(reader.state).is_credit
+  require if reader.gap is :empty { not is_kept } else { is_kept or not reader.would_join(first) }
+  claim echo.over(reader.gap_bytes(is_kept) + [first])
+    == reader.as_written(is_kept).moved(move, first)
 
   lexer.laws(reader.previous, first)
 }
 
 proof fn echoes_a_start(reader: Reader, echo: Reader, first: u8, move: Move) {
-  require has_caught_up(reader, echo), reader.leads_to(first, move), move.role is :start
+  require are_in_step(reader, echo), reader.leads_to(first, move), move.role is :start
+  require not lexer.phase(reader.state).is_credit
   claim echo.over(reader.first_bytes(first, move.next)) == reader.moved(move, first)
 
-  echoes_first_bytes(reader, echo, first, move.next, move)
+  is_kept = reader.keeps_gap(first, move.next)
+  echoes_first_bytes(reader, echo, first, is_kept, move)
 
-  // A gap is only dropped if it means nothing, so the token reads the same without it.
-  as_written = reader.as_written(first, move.next)
-  prove as_written.started(first, move.next) == reader.started(first, move.next)
+  // A gap is only dropped if it adds no meaning, so the token reads the same without it.
+  prove reader.as_written(is_kept).started(first, move.next) == reader.started(first, move.next)
+}
+
+// The echo takes a credit's `/*` for an opener too, and finds that its gap is already as it's kept.
+proof fn echoes_an_opener(reader: Reader, echo: Reader, byte: u8) {
+  require are_in_step(reader, echo), reader.held is :opener
+  require lexer.move(reader.state, byte).role is :credit
+  claim has_caught_up(reader.after(byte), echo.over(reader.kept(byte)))
+
+  lexer.laws(reader.state, byte)
+  lexer.laws(reader.previous, '/')
+  is_kept = reader.keeps_gap_before_credit()
+  slash = lexer.move(lexer.phase(reader.state).blank else reader.state, '/')
+  echoes_first_bytes(reader, echo, '/', is_kept, slash)
+  holding = echo.over(reader.gap_bytes(is_kept) + ['/'])
+  opened = Reader { ..reader.as_written(is_kept), held: :opener }
+  prove holding.after('*') == opened
+  prove echo.over(reader.kept(byte)) == opened.after(byte)
+  prove opened.in_credit() == Reader { ..reader.in_credit(), gap: reader.in_credit().written_gap }
+  unfold opened.after(byte)
+  unfold reader.after(byte)
 }
 
 proof fn stays_consistent(reader: Reader, byte: u8) {
@@ -65,13 +109,14 @@ proof fn stays_consistent(reader: Reader, byte: u8) {
   lexer.laws(reader.state, byte)
 }
 
-proof fn steps_with_nothing_held(reader: Reader, echo: Reader, byte: u8) {
-  require are_in_step(reader, echo), not reader.after(byte).is_refused, reader.held is :nothing
+proof fn steps_with_no_byte_held(reader: Reader, echo: Reader, byte: u8) {
+  require are_in_step(reader, echo), not reader.after(byte).is_refused, reader.held is not :byte(_)
   claim has_caught_up(reader.after(byte), echo.over(reader.kept(byte)))
 
   move = lexer.move(reader.state, byte)
   lexer.laws(reader.state, byte)
   if move.role is :start { echoes_a_start(reader, echo, byte, move) }
+  if move.role is :credit and reader.held is :opener { echoes_an_opener(reader, echo, byte) }
 }
 
 proof fn steps_with_a_byte_held(reader: Reader, echo: Reader, first: u8, byte: u8) {
@@ -79,14 +124,26 @@ proof fn steps_with_a_byte_held(reader: Reader, echo: Reader, first: u8, byte: u
   claim has_caught_up(reader.after(byte), echo.over(reader.kept(byte)))
 
   move = lexer.move(reader.state, byte)
+  lexer.laws(reader.state, byte)
   unfold reader.after(byte)
   if move.role is :open_comment { return }
 
   state = reader.held_as(move)
   released = reader.first_bytes(first, state)
   holding = echo.over(released)
-  echoes_first_bytes(reader, echo, first, state, Move { role: :hold, next: reader.state })
+  echoes_first_bytes(reader, echo, first, reader.keeps_gap(first, state), Move {
+    role: :hold,
+    next: reader.state,
+  })
+
   prove holding.released(state) == reader.released(state)
+  prove reader.after(byte) == reader.released(state).moved(move, byte)
+  if move.role is :extend | :start {
+    prove echo.over(reader.kept(byte)) == holding.after(byte)
+    prove holding.after(byte) == reader.after(byte)
+  } else {
+    prove echo.over(reader.kept(byte)) == holding
+  }
 }
 
 proof fn stays_in_step(page: [u8]) {
@@ -104,7 +161,7 @@ proof fn stays_in_step(page: [u8]) {
     if reader.held is :byte(first) {
       steps_with_a_byte_held(reader, echo, first, byte)
     } else {
-      steps_with_nothing_held(reader, echo, byte)
+      steps_with_no_byte_held(reader, echo, byte)
     }
   }
 }
@@ -114,7 +171,10 @@ proof fn ends_in_step(reader: Reader, echo: Reader) {
   claim echo.over(reader.released_bytes(reader.state)).final_marks() == reader.final_marks()
 
   if reader.held is :byte(first) {
-    echoes_first_bytes(reader, echo, first, reader.state, Move { role: :hold, next: reader.state })
+    echoes_first_bytes(reader, echo, first, reader.keeps_gap(first, reader.state), Move {
+      role: :hold,
+      next: reader.state,
+    })
   } else {
     lexer.laws(reader.state, ' ')
     lexer.laws(reader.previous, ' ')

@@ -93,13 +93,8 @@ proof fn echoes_an_opener(reader: Reader, echo: Reader, byte: u8) {
   is_kept = reader.keeps_gap_before_credit()
   slash = lexer.move(lexer.phase(reader.state).blank else reader.state, '/')
   echoes_first_bytes(reader, echo, '/', is_kept, slash)
-  holding = echo.over(reader.gap_bytes(is_kept) + ['/'])
   opened = Reader { ..reader.as_written(is_kept), held: :opener }
-  prove holding.after('*') == opened
   prove echo.over(reader.kept(byte)) == opened.after(byte)
-  prove opened.in_credit() == Reader { ..reader.in_credit(), gap: reader.in_credit().written_gap }
-  unfold opened.after(byte)
-  unfold reader.after(byte)
 }
 
 proof fn stays_consistent(reader: Reader, byte: u8) {
@@ -125,7 +120,6 @@ proof fn steps_with_a_byte_held(reader: Reader, echo: Reader, first: u8, byte: u
 
   move = lexer.move(reader.state, byte)
   lexer.laws(reader.state, byte)
-  unfold reader.after(byte)
   if move.role is :open_comment { return }
 
   state = reader.held_as(move)
@@ -137,7 +131,6 @@ proof fn steps_with_a_byte_held(reader: Reader, echo: Reader, first: u8, byte: u
   })
 
   prove holding.released(state) == reader.released(state)
-  prove reader.after(byte) == reader.released(state).moved(move, byte)
   if move.role is :extend | :start {
     prove echo.over(reader.kept(byte)) == holding.after(byte)
     prove holding.after(byte) == reader.after(byte)

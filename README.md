@@ -20,6 +20,11 @@ With no page it reads standard input, and with no `-o` it writes to standard out
     $ echo '<script> a = b + +c /* why */ </script>' | tmp/shrink -q
     <script>a=b+ +c</script>
 
+In a style or a script, a comment that starts with `/*!` is a [credit](FORMAT.md#credits), and is kept byte for byte. It counts in its section's row, and against any allowance.
+
+    $ echo '<style> /*! Theme by Juno */ /* mine */ a { } </style>' | tmp/shrink -q
+    <style>/*! Theme by Juno */a{}</style>
+
 It exits with 1 if the page has a mistake, and with 2 for a wrong option, a file that can't be read or written, or a page that changes while it's being read. A file named by `-o` is replaced whole or not at all. It refuses to write onto the page itself, by `-o` or by standard output.
 
 It has been measured at about 150 MB a second, in about 1 MB of memory, on pages of up to 5 GB.
@@ -61,6 +66,7 @@ When it's too big, the output is still written, and it exits with 3. `-q` leaves
 ## What's proved
 These hold for every page, however its reads are cut, as long as nothing changes it meanwhile. They run from the bytes that the input holds to the bytes that are handed to the writer (`shrink` in src/streaming.stet).
 - The output reads as the same tokens, byte for byte, with the same spaces and statement endings between them. Strings are tokens too, and preformatted text loses no byte.
+- The output has the page's credits, byte for byte, in order and between the same tokens. Telling a credit from other comments is only tested.
 - The output is never larger than the page, and nor is any kind of section.
 - The counts for each kind of section are its real sizes in the page and in the output, and they add up to the real totals.
 - A page is refused just when it has a mistake, unless reading or writing fails first. The line that's given is that of the byte where the first mistake shows.
@@ -81,13 +87,13 @@ These hold of both.
 - It exits with 1 when it refuses a page for a mistake, and with 2 when it refuses an output folder, or stops because reading or writing failed.
 
 ### Where the proofs stop
-- "Reads", "section" and "mistake" mean by the program's own lexer tables, nesting stack and gap rules (src/reading.stet). The proofs rest on a few laws of those tables, which each build checks for every entry.
+- "Reads", "credit", "section" and "mistake" mean by the program's own lexer tables, nesting stack and gap rules (src/reading.stet). The proofs rest on a few laws of those tables, which each build checks for every entry.
 - "Handed to the writer" means passed to `send` in src/streaming.stet. That those bytes, and no others, reach the file or standard output is only tested.
 - They take the standard library's claims as given, such as those of its reader.
 
 ## What's only tested
-- That those tables and rules are FORMAT.md's, such as where a string, a statement or a section ends. Every byte in every state of the lexer is compared with a separate plain reader, src/model.tests, and so are generated, damaged and truncated pages. That compares their tokens, each section's counts, and a mistake's problem and line.
-- That no comment or spare blank is left, and that a second shrinking changes nothing.
+- That those tables and rules are FORMAT.md's, such as where a string, a credit, a statement or a section ends. Every byte in every state of the lexer is compared with a separate plain reader, src/model.tests, and so are generated, damaged and truncated pages. That compares their tokens and credits, each section's counts, and a mistake's problem and line.
+- That no ordinary comment or spare blank is left, which blank a kept gap becomes, and that a second shrinking changes nothing. The plain reader fixes every byte of the output, which is how a page with no credit is held to shrinking as it did before credits were kept.
 - Which problem a mistake is said to be, and the text of the messages and of the report, with its subtractions, percentages and order.
 - How an allowance is read, and that its line is shown, with the right numbers.
 - That each of a site's files is counted at its real size, and comes out as it would alone, or byte for byte. Generated sites are compared with runs on their single files.

@@ -1,5 +1,4 @@
 // Copies a page's tokens and credits, and keeps one byte of each gap that's needed.
-import hint
 import ./gaps { Gap, Meaning }
 import ./lexer { Held }
 import ./nesting { Nesting }
@@ -201,7 +200,6 @@ inline fn Machine.needs_blank(self, first: u8, next: Token) -> Bool {
     return @would_join(first) or @meaning_of(@gap, next) is not :nothing
   }
 
-  hint.cold_path()
   @meaning_of(@gap, next) != @meaning_of(@written_gap, next)
 }
 

@@ -64,40 +64,42 @@ When it's too big, the output is still written, and it exits with 3. `-q` leaves
 - A folder that's mounted in two places is only recognized if the output folder exists already, and isn't in a hidden folder of the site. So don't name a new output folder through a second mount of the site.
 
 ## What's proved
-These hold for every page, however its reads are cut, as long as nothing changes it meanwhile. They run from the bytes that the input holds to the bytes that are handed to the writer (`shrink` in src/streaming.stet).
+These hold of the shrinking of any page, as long as nothing changes the page meanwhile (`shrink` in src/streaming.stet).
 - The output reads as the same tokens, byte for byte, with the same spaces and statement endings between them. Strings are tokens too, and preformatted text loses no byte.
-- The output has the page's credits, byte for byte, in order and between the same tokens. Telling a credit from other comments is only tested.
+- The output has the page's credits, byte for byte, in order and between the same tokens.
 - The output is never larger than the page, and nor is any kind of section.
 - The counts for each kind of section are its real sizes in the page and in the output, and they add up to the real totals.
-- A page is refused just when it has a mistake, unless reading or writing fails first. The line that's given is that of the byte where the first mistake shows.
-- No page can crash the shrinking, apart from the counters below, and the work on each piece ends and allocates no memory. The reader is never asked for more than a piece at once.
+- A page is refused just when it has a mistake, unless reading or writing fails first. The line that's given is the one where the first mistake shows.
+- No page under 2^56 bytes can crash the shrinking. The page is asked for in pieces of at most 64 KB, and shrinking a piece always ends, and allocates no memory.
 
 These hold of the command on a single page (src/main.stet).
-- Apart from printing, it changes files only by one save, which replaces a file only once the whole page has been accepted.
-- The savings that it shows are those counts. It shows them just when the save or the printing has succeeded, unless `-q` is given.
-- The size that's compared with the allowance is the number of bytes that were handed to the writer.
+- Apart from printing, it saves at most one file, and only replaces it once the whole page has been accepted.
+- The report is made from those counts, and is only shown once the output has been written. Without `-q`, a run that succeeds always shows it.
+- The size that's compared with the allowance is the output's.
 
-These hold of the command on a site, for the files that were listed. Listing them, and telling a page by its name, are only tested.
-- Apart from printing, it changes nothing without `-o`. With it, it changes nothing until every page has been accepted, and the standard library has said that neither folder is within the other. So a run that's refused for a mistake changes nothing.
-- Then it only makes folders and saves files, and only saves them through the output folder that it opened.
+These hold of the command on a site.
+- Apart from printing, it changes nothing without `-o`. With `-o`, it changes nothing until every page has been accepted, and it has checked that neither folder is inside the other. So a run that's refused for a mistake changes nothing.
+- After that it only makes folders, and saves files in the output folder.
 - Each file is counted once, and the total is the sum of those counts. The report is only shown once any output has been written.
 
 These hold of both.
-- Apart from its answers to the command line, such as `--help`, it only exits with 0 once every page has been accepted and any output written, with a total that's within any allowance. A run that finishes with a larger total exits with 3.
-- It exits with 1 when it refuses a page for a mistake, and with 2 when it refuses an output folder, or stops because reading or writing failed.
+- Apart from `--help` and the like, it only exits with 0 once every page has been accepted and any output written, with a total that's within any allowance. A run that finishes with a larger total exits with 3.
+- A run that stops for a mistake exits with 1. One that stops for an unsafe output folder, or for a failure to read or write, exits with 2.
 
 ### Where the proofs stop
-- "Reads", "credit", "section" and "mistake" mean by the program's own lexer tables, nesting stack and gap rules (src/reading.stet). The proofs rest on a few laws of those tables, which each build checks for every entry.
-- "Handed to the writer" means passed to `send` in src/streaming.stet. That those bytes, and no others, reach the file or standard output is only tested.
-- They take the standard library's claims as given, such as those of its reader.
+- "Token", "credit", "section" and "mistake" mean what the program itself takes them to be (src/reading.stet). That it agrees with FORMAT.md, as in telling a credit from other comments, is only tested.
+- "The output" is the bytes that the shrinking hands over to be written (`send` in src/streaming.stet). That those bytes, and no others, reach the file or standard output is only tested.
+- For a site, "every page" and "each file" mean the ones that it found. Finding them, telling a page by its name, and giving each file its own contents and its real size are only tested.
+- The command is proved not to succeed when it shouldn't. That it does succeed on a good page or site, and otherwise stops for the right reason, is only tested. [REVIEWS.md](REVIEWS.md) has a case where the reason is wrong.
+- The proofs take the standard library's claims as given, and rest on a few laws of the token tables, which each build checks for every entry.
 
 ## What's only tested
-- That those tables and rules are FORMAT.md's, such as where a string, a credit, a statement or a section ends. Every byte in every state of the lexer is compared with a separate plain reader, src/model.tests, and so are generated, damaged and truncated pages. That compares their tokens and credits, each section's counts, and a mistake's problem and line.
+- That the program's token tables and gap rules are FORMAT.md's, such as where a string, a credit, a statement or a section ends. Every byte in every state of the lexer is compared with a separate plain reader, src/model.tests, and so are generated, damaged and truncated pages. That compares their tokens and credits, each section's counts, and a mistake's problem and line.
 - That no ordinary comment or spare blank is left, which blank a kept gap becomes, and that a second shrinking changes nothing. The plain reader fixes every byte of the output, which is how a page with no credit is held to shrinking as it did before credits were kept.
-- Which problem a mistake is said to be, and the text of the messages and of the report, with its subtractions, percentages and order.
+- Which problem a mistake is said to be, and the text of the messages and of the report: which count goes where, and its subtractions, percentages and order.
 - How an allowance is read, and that its line is shown, with the right numbers.
 - That each of a site's files is counted at its real size, and comes out as it would alone, or byte for byte. Generated sites are compared with runs on their single files.
-- That the site is never changed, through links, twins, `..` or standard output. A second mount is only tested with made-up listings.
+- That the site is never changed, through symbolic or hard links, `..` or standard output. REVIEWS.md has one exception, for a hidden file. A second mount is only tested with made-up listings.
 - That every page with a mistake is named, and that a link or a pipe is refused.
 - The whole command's memory. test/memory.sh compares its peak on pages of about 1 MB and 120 MB, through files and pipes and in a site, so it would miss growth of under 4 MB. It's skipped without GNU time.
 - That a page or a site's file which changes during a run is noticed. That goes by its file's size and time, so it misses a change that keeps both, or one behind a pipe.
@@ -106,7 +108,7 @@ These hold of both.
 ## What's checked at run time
 The counters are checked for overflow, which takes a page or a site of 2^56 bytes. The limits in package.stet keep it to reading the page or the site, to changing what `-o` names, and to the standard streams.
 
-After a site is written, the output folder is listed again. The run only succeeds if that has just the measured files, at their measured sizes, so the total is then what's there to upload.
+After a site is written, the output folder is listed again. The run only succeeds if that has just the measured files, at their measured sizes. That check skips names that start with `.`, so the total is what's there to upload only if you leave those out.
 
 ## Where things are
 | In src/ | Its job |

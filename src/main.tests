@@ -378,7 +378,7 @@ test "one page with a mistake creates and changes nothing" with scenarios {
   })
 }
 
-fn expect_site_refused(arguments: Str, message: Str) {
+fn expect_refused(arguments: Str, message: Str) {
   expect expect_no_change(arguments)
     == CommandResult { exit_code: 2, stderr: "shrink: {message}\n" }
 }
@@ -388,16 +388,16 @@ test "an output that isn't safe exits with 2, mistake or not, and is named" with
     write_file("top/site/a.fan", each("a  b", "<!x"))
     write_files("upload", [("a.fan", "a"), ("pics/stale.gif", "GIF")])
     write_file("nested/a.fan/.keep", "")
-    expect_site_refused(
+    expect_refused(
       "top/site -o upload",
       "upload/pics/stale.gif: the site has no such file, so it would be uploaded by accident",
     )
-    expect_site_refused(
+    expect_refused(
       "top/site -o top/site/upload",
       "top/site/upload: the output can't be the site's folder, or inside it",
     )
-    expect_site_refused("top/site -o top", "top/site: the site can't be inside the output folder")
-    expect_site_refused(
+    expect_refused("top/site -o top", "top/site: the site can't be inside the output folder")
+    expect_refused(
       "top/site -o nested",
       "nested/a.fan: this is a folder, but the site has a file there",
     )
@@ -649,5 +649,70 @@ test "a credit that's never closed is a mistake" with scenarios {
     }
 
     expect read_file("out.fan") is none
+  })
+}
+
+fn expect_original_kept(arguments: Str, path: Str) {
+  advice = "so delete it first if you do want it replaced"
+  expect_refused(arguments, "{path}: this looks like an original page, {advice}")
+}
+
+test "swapping the two folders doesn't cost the originals" with scenarios {
+  report = """
+    file       before  after  saved
+    index.fan      33     16     17  51%
+    moth.gif        6      6      0   0%
+    a.fan           2      2      0   0%
+
+    section  before  after  saved
+    markup       35     18     17  48%
+    style         0      0      0    -
+    script        0      0      0    -
+    pre           0      0      0    -
+    other         6      6      0   0%
+    total        41     24     17  41%
+
+    """
+  with_tool(() => {
+    write_files("site", [
+      ("a.fan", "hi"),
+      ("index.fan", "<h1>  Moths  </h1>\n<!-- mine -->\n"),
+      ("moth.gif", "GIF  a"),
+    ])
+    expect run_command("site -o upload -q") == CommandResult {}
+    expect_original_kept("upload -o site", "site/index.fan")
+    expect run_command("site -o upload") == CommandResult { stdout: report }
+  })
+}
+
+test "forgetting the input doesn't empty the page" with scenarios {
+  with_tool(() => {
+    write_file("page.fan", "a <!-- mine --> b\n")
+    expect_original_kept("-o page.fan", "page.fan")
+    expect run_command("page.fan -q") == CommandResult { stdout: "a b" }
+  })
+}
+
+test "a draft with a mistake is an original, which outranks a mistake in the input" with scenarios {
+  with_tool(() => {
+    write_file("draft.fan", "<script>f(")
+    write_file("other.fan", "<!x")
+    expect_original_kept("-o draft.fan other.fan", "draft.fan")
+  })
+}
+
+test "earlier outputs, empty files and a site's other files are still replaced" with scenarios {
+  with_tool(() => {
+    write_files("site", [("a.fan", "new   words"), ("b.txt", "a  b"), ("c.fan", "")])
+    write_files("upload", [
+      ("a.fan", "<script>/*! Juno  2 */go(1)\n</script>"),
+      ("b.txt", "old   <!x\n"),
+      ("c.fan", ""),
+    ])
+    expect run_command("site -o upload -q --allowance 5")
+      == CommandResult { exit_code: 3, stdout: "too big: 13 of 5 bytes, 8 over\n" }
+    expect run_command("-o upload/a.fan -q", input: "newer   words") == CommandResult {}
+    expect files_in("upload")
+      == Map.of_pairs([("a.fan", "newer words"), ("b.txt", "a  b"), ("c.fan", "")])
   })
 }

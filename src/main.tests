@@ -528,12 +528,16 @@ table Name | text: Str  | is_page: Bool {
   picture  | "tour.gif" | false
 }
 
-table Contents | text: Str {
-  empty        | ""
-  words        | "a  b\n"
-  tight        | "a b"
-  sections     | page
-  broken       | "a\n<!x"
+table Contents | text: Str                    | is_original: Bool {
+  empty        | ""                           | false
+  words        | "a  b\n"                     | true
+  tight        | "a b"                        | false
+  sections     | page                         | true
+  broken       | "a\n<!x"                     | true
+  unfinished   | "<pre>"                      | true
+  one_spare    | "a b\n"                      | true
+  same_size    | "a\tb"                       | false
+  credited     | "<style>/*! a  b */</style>" | false
 }
 
 data Draft { place: Place, name: Name, contents: Contents }
@@ -714,5 +718,51 @@ test "earlier outputs, empty files and a site's other files are still replaced" 
     expect run_command("-o upload/a.fan -q", input: "newer   words") == CommandResult {}
     expect files_in("upload")
       == Map.of_pairs([("a.fan", "newer words"), ("b.txt", "a  b"), ("c.fan", "")])
+  })
+}
+
+// A file that both folders have, with what each of them holds there.
+data Pair { place: Place, name: Name, left: Contents, right: Contents }
+
+// A run that reads one of the folders, or one file of it, and writes to the other.
+data Run { is_leftward: Bool, file: u8? }
+
+fn is_original(contents: Str) -> Bool {
+  Contents.all.any(kind => kind.is_original and kind.text == contents)
+}
+
+test "a run is refused just when it would replace an original" (
+  first: Pair,
+  more: List<Pair>,
+  runs: [Run; 3],
+) with scenarios {
+  with_tool(() => {
+    pairs = [first] + more
+    var pages = Set<Text>()
+    for pair in pairs {
+      path = pair.place.path + pair.name.text
+      write_file("left/{path}", pair.left.text)
+      write_file("right/{path}", pair.right.text)
+      if pair.place != :hidden and pair.name != :draft and pair.name.is_page { pages.add(path) }
+    }
+
+    for run in runs {
+      (from, to) = if run.is_leftward { ("right", "left") } else { ("left", "right") }
+      var command = "{from} -o {to}", replaced = pages.keys().sorted().map(path => "{to}/{path}")
+      if run.file is some(number) {
+        pair = pairs[Int(number) % pairs.size]
+        path = pair.place.path + pair.name.text
+        command = "{from}/{path} -o {to}/{path}"
+        replaced = ["{to}/{path}"]
+      }
+
+      if replaced.first_where(path => is_original(read_file(path) else "")) is some(original) {
+        expect_original_kept(command, original)
+      } else {
+        result = run_command(command)
+        expect result.exit_code is 0 | 1
+        expect run_command(command) == result
+      }
+    }
   })
 }

@@ -17,6 +17,8 @@
 11. One page with a mistake leaves my whole output folder as it was.
 12. Every credit that I wrote is in my shrunk page, byte for byte and in order, however long it is.
 13. Keeping credits makes no difference to how a page with no credit shrinks.
+14. `-o` never replaces an original that was there when the run began, and a run that's refused for one changes nothing.
+15. Running the same successful command again, with nothing else changed, is never refused for an original.
 
 ## Other rules
 - Shrinking a page that's already shrunk changes nothing.
@@ -30,4 +32,7 @@
 - A site is refused with 2 if standard output is a file in its folder, as with `> site/report`, even under `-q`.
 - A site's file counts as changed if that happens at any time between the listing of the site and the file's last reading. Some of the output may have been replaced by then, even if the change was a mistake.
 - A run exits with 2 if the output folder doesn't end up with just the measured files, at their measured sizes, as when another program writes there meanwhile.
+- An output that's unsafe in another way, as when it's the page itself or holds a file that the site doesn't have, is refused for that before any original is named.
+- A file that `-o` would replace has to be readable unless it's empty, since it may be an original. Otherwise the run exits with 2.
+- `-o /dev/stdout`, `-o /dev/stderr` and links to those streams replace nothing, so they work even if the stream goes to an original.
 - If a site has both a mistake and a reason to exit with 2, only that reason is given.

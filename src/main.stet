@@ -3,6 +3,7 @@ import cli
 import io
 import system
 import ./allowance { Allowance }
+import ./originals { Original }
 import ./savings { Savings }
 import ./shrinker { Mistake }
 import ./site { Mistakes, Site }
@@ -73,6 +74,8 @@ fn shrink_page(options: Options) -> Size {
     culprit: LogLine = if target is none { "standard output" } else { "--out" }
     fail cli.invalid("shrink", "{culprit} is the page itself, whose comments would be lost")
   }
+
+  if target is some(path) { originals.protect(path) }
 
   var saved = Savings()
   io.save_or_print(target, write => {
@@ -184,18 +187,25 @@ fn report_mistakes(mistakes: Mistakes) -> u8 {
   1
 }
 
+fn report_original(original: Original) -> u8 {
+  advice: LogLine = "so delete it first if you do want it replaced"
+  io.report(2, "shrink: {original.path}: this looks like an original page, {advice}")
+}
+
 fn main() -> u8 {
   // `cli.report` shows the help, or what's wrong with the command line.
   claim if result == 0 { run returned true or cli.report returned 0 }
   claim if run returned false { result == 3 }
   claim if run failed Mistake { .. } or run failed Mistakes { .. } { result == 1 }
   claim if run failed io.Error { .. } or run failed Refusal { .. } { result == 2 }
+  claim if run failed Original { .. } { result == 2 }
 
   fits = run(cli.read<Options>("shrink")) catch failure {
     return match failure {
       Mistake(mistake) => io.report(1, system.unquoted_line("shrink: {describe(mistake)}"))
       Mistakes(mistakes) => report_mistakes(mistakes)
       Refusal(e) => io.report(2, "shrink: {e.culprit}: {e.objection.message}")
+      Original(original) => report_original(original)
       cli.Error(e) => cli.report(e)
       io.Error(e) => io.report(2, "shrink: {e}")
     }

@@ -99,6 +99,8 @@ pub fn Shrinker.finish(edit self, edit out: Output) fails Mistake {
   claim succeeds == (reading_of(@page()) is not none)
   claim if fails Mistake { line, .. } { line == mistake_line(@page()) }
 
+  claim if succeeds { @written == reading.shrunk(@page()) }
+
   // The output has the same tokens and credits, byte for byte, and the same spaces and statement
   // endings.
   claim if succeeds { reading_of(@written) == reading_of(@page()) }

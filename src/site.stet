@@ -19,7 +19,7 @@ pub fn Site.open(path: Path) -> Site {
   Site { path, folder, listing: found }
 }
 
-fn is_page(path: Str) -> Bool { path.last_bytes(4).equals_no_case_ascii(".fan") }
+pub fn is_page(path: Str) -> Bool { path.last_bytes(4).equals_no_case_ascii(".fan") }
 
 // Shrinks every page, and keeps only the counts.
 pub fn Site.measure(self) -> SiteSavings fails Mistakes | io.Error {

@@ -69,6 +69,7 @@ pub fn shrink(edit input: io.Reader, write: fn([u8]) fails io.Error) -> Outcome
 
 spec fn keeps_the_rules(page: [u8], sent: [u8], savings: Savings) -> Bool {
   reading_of(page) is not none
+    and sent == reading.shrunk(page)
     and reading_of(sent) == reading_of(page)
     and bytes_in(:pre, sent) == bytes_in(:pre, page)
     and sent.size <= page.size

@@ -1,7 +1,8 @@
 // The output folder: what it may already hold, and how a site is written to it.
 import io
 import ./listing { Listing }
-import ./site { Site }
+import ./originals { Original }
+import ./site { Site, is_page }
 import ./site_savings { SiteSavings }
 
 pub table Objection | message: LogLine {
@@ -14,7 +15,7 @@ pub table Objection | message: LogLine {
 pub data Refusal { culprit: Text, objection: Objection }
 
 // Fails unless the site can safely be written to `target`, which needn't exist.
-pub fn check(site: Site, target: Path) fails Refusal | io.Error {
+pub fn check(site: Site, target: Path) fails Refusal | Original | io.Error {
   claim never uses files except [files.read]
   claim if succeeds {
     io.is_within(target, site.path) returned false
@@ -30,7 +31,11 @@ pub fn check(site: Site, target: Path) fails Refusal | io.Error {
   }
 
   folder = io.Folder.open_to_read(target) catch io.Error { reason: :missing, .. } { return }
-  check_contents(site.listing, listing.list(folder), folder)
+  held = listing.list(folder)
+  check_contents(site.listing, held, folder)
+  for entry in held.files {
+    if is_page(entry.name) { originals.protect_in(folder, entry) }
+  }
 }
 
 // `held` is what `folder` holds.

@@ -84,3 +84,14 @@ peak_of_refused() {
 short_kb=$(peak_of_refused short)
 long_kb=$(peak_of_refused long)
 expect_same_memory "a refused page" "$short_kb" "$long_kb"
+
+# Nor is the file that -o names kept, to see whether it's an original.
+peak_of_replacing() {
+  cp "$1.expected" out
+  measured -o out < /dev/null
+  [ ! -s out ] && cat peak
+}
+
+short_kb=$(peak_of_replacing short)
+long_kb=$(peak_of_replacing long)
+expect_same_memory "an earlier output" "$short_kb" "$long_kb"

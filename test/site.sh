@@ -39,12 +39,17 @@ done
 [ ! -e upload ]
 [ ! -e missing ]
 
-# Both folders may be named through links, and an output that's a twin of a page is only replaced.
+# Both folders may be named through links. An output that's a twin of a page is refused if it's an
+# original, and otherwise is only replaced.
 mkdir upload
 ln -s upload out
 ln site/a.fan upload/a.fan
+expect_exit 2 shortcut -o out -q
+grep -q 'out/a.fan: this looks like an original' err
+printf 'a\tb' > site/a.fan
 expect_exit 0 shortcut -o out -q
 [ "$(cat upload/a.fan)" = 'a b' ]
+printf 'a  <!-- mine --> b' > site/a.fan
 cmp site/pics/b.gif upload/pics/b.gif
 
 # The total is what's there to upload, whatever the names are.

@@ -766,3 +766,24 @@ test "a run is refused just when it would replace an original" (
     }
   })
 }
+
+fn move_file(from: Str, to: Str) {
+  main_host().run_function(() => io.rename(system.any_path(from), system.any_path(to)))
+}
+
+test "a page that's renamed to the output's name while it's read stays whole" with scenarios {
+  with_tool(() => {
+    // The pause comes among its many reads.
+    long = "<!--" + "y\n".repeat(1_000_000) + "-->"
+    write_file("page.fan", long)
+    (result, _) = sim.pause_at_file_operation(
+      25,
+      1m,
+      () => run_command("page.fan -o out.fan -q"),
+      _ => move_file("page.fan", "out.fan"),
+    )
+
+    expect result.exit_code == 2 and result.stderr.contains("out.fan")
+    expect read_file("out.fan") == long
+  })
+}

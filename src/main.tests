@@ -787,3 +787,42 @@ test "a page that's renamed to the output's name while it's read stays whole" wi
     expect read_file("out.fan") == long
   })
 }
+
+// What's moved is either an original, or the page that the run reads, with nothing to strip.
+table Move     | from: Str    | to: Str        | text: Str {
+  page         | "site/a.fan" | "upload/a.fan" | "a  "
+  tight_page   | "site/a.fan" | "upload/a.fan" | "a\ta"
+  other        | "mine"       | "upload/a.fan" | "b  "
+  other_broken | "mine"       | "upload/a.fan" | "<!x"
+}
+
+// Returns how many of a run's file operations are too late a time for this move to be noticed.
+fn unguarded_operations(source: Str, target: Str, move: Move, has_old_output: Bool) -> Int {
+  var unguarded = 0, operation = 0
+  loop {
+    // Each try has its own folder, and each page takes several reads.
+    operation += 1
+    top = "try{operation}"
+    mine = move.text.repeat(10_000)
+    write_files(top, [("site/a.fan", "c  ".repeat(10_000)), ("site/b.fan", "b"), (move.from, mine)])
+    write_file("{top}/upload/{if has_old_output { "a.fan" } else { ".keep" }}", "old")
+    (_, moved) = sim.pause_at_file_operation(
+      operation,
+      1m,
+      () => run_command("{top}/{source} -o {top}/{target} -q"),
+      _ => move_file("{top}/{move.from}", "{top}/{move.to}"),
+    )
+
+    if moved is none { return unguarded }
+    if read_file("{top}/{move.to}") != mine { unguarded += 1 }
+  }
+}
+
+test "a page that's moved onto the output is only lost in the run's last instant" with scenarios {
+  with_tool(() => {
+    (source, target) = each(("site/a.fan", "upload/a.fan"), ("site", "upload"))
+
+    // Those are the last write of the finished output, its sync and its rename.
+    expect unguarded_operations(source, target, each(Move.all), each(true, false)) <= 3
+  })
+}

@@ -10,7 +10,7 @@
 4. However long my page is, shrinking it takes the same memory. A site's memory may grow with the number of its files, but not with their sizes.
 5. The savings that I'm shown are the real ones.
 6. A page with a mistake in it is refused, and never costs me a file that I already have, unless my shell has emptied it for `>`.
-7. The output never lands on the file that my page is being read from.
+7. The output never lands on the file that my page is being read from, even if I rename it during the run, short of the save's last instant.
 8. If I save my page during a run, the run stops or shrinks one whole version, never a mixture.
 9. I'm told that it fits only if it does: the total is exactly the bytes that I'd upload, and with an allowance, exit 0 means that they're within it.
 10. Nothing in my site's own folder is ever created, changed or removed, except by messages that I send there myself, as with `2>> site/log`.
@@ -33,6 +33,7 @@
 - A site's file counts as changed if that happens at any time between the listing of the site and the file's last reading. Some of the output may have been replaced by then, even if the change was a mistake.
 - A run exits with 2 if the output folder doesn't end up with just the measured files, at their measured sizes, as when another program writes there meanwhile.
 - An output that's unsafe in another way, as when it's the page itself or holds a file that the site doesn't have, is refused for that before any original is named.
+- An original that comes to the output during a run is refused too, though some of a site's output may have been replaced by then.
 - A file that `-o` would replace has to be readable unless it's empty, since it may be an original. Otherwise the run exits with 2.
 - `-o /dev/stdout`, `-o /dev/stderr` and links to those streams replace nothing, so they work even if the stream goes to an original.
 - If a site has both a mistake and a reason to exit with 2, only that reason is given.

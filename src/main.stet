@@ -3,12 +3,13 @@ import cli
 import io
 import system
 import ./allowance { Allowance }
-import ./originals { Original }
+import ./originals { Guard }
+import ./refusal { Refusal }
 import ./savings { Savings }
 import ./shrinker { Mistake }
 import ./site { Mistakes, Site }
 import ./streaming
-import ./upload { Refusal }
+import ./upload
 
 // Strips the comments and the spare blanks from a fan page or a site, and shows the bytes saved.
 data Options {
@@ -75,7 +76,8 @@ fn shrink_page(options: Options) -> Size {
     fail cli.invalid("shrink", "{culprit} is the page itself, whose comments would be lost")
   }
 
-  if target is some(path) { originals.protect(path) }
+  var guard = Guard()
+  if target is some(path) { guard.check(path, original) }
 
   var saved = Savings()
   io.save_or_print(target, write => {
@@ -84,6 +86,9 @@ fn shrink_page(options: Options) -> Size {
 
     // A page that was saved meanwhile may have been read as a mixture of two versions.
     if stat_page(page) != original { fail io.Error { path: input.name, reason: :changed } }
+
+    // Something else may have been moved to the output's name meanwhile.
+    if target is some(path) { guard.check(path, original) }
   })
 
   if not options.quiet { io.print_error(saved.report().trim_end()) }
@@ -129,11 +134,12 @@ fn shrink_site(source: Path, options: Options) -> Size {
     fail cli.invalid("shrink", "standard output is a file in the site, which is never changed")
   }
 
-  if target is some(path) { upload.check(original, path) }
+  var guard = Guard()
+  if target is some(path) { upload.check(original, path, edit guard) }
 
   // Every page is read twice, so that a mistake in the last one is known before the first is saved.
   saved = original.measure()
-  if target is some(path) { upload.write(original, saved, path) }
+  if target is some(path) { upload.write(original, saved, path, edit guard) }
   if not options.quiet { io.write_stdout(saved.report()) }
   saved.total().after
 }
@@ -187,25 +193,18 @@ fn report_mistakes(mistakes: Mistakes) -> u8 {
   1
 }
 
-fn report_original(original: Original) -> u8 {
-  advice: LogLine = "so delete it first if you do want it replaced"
-  io.report(2, "shrink: {original.path}: this looks like an original page, {advice}")
-}
-
 fn main() -> u8 {
   // `cli.report` shows the help, or what's wrong with the command line.
   claim if result == 0 { run returned true or cli.report returned 0 }
   claim if run returned false { result == 3 }
   claim if run failed Mistake { .. } or run failed Mistakes { .. } { result == 1 }
   claim if run failed io.Error { .. } or run failed Refusal { .. } { result == 2 }
-  claim if run failed Original { .. } { result == 2 }
 
   fits = run(cli.read<Options>("shrink")) catch failure {
     return match failure {
       Mistake(mistake) => io.report(1, system.unquoted_line("shrink: {describe(mistake)}"))
       Mistakes(mistakes) => report_mistakes(mistakes)
       Refusal(e) => io.report(2, "shrink: {e.culprit}: {e.objection.message}")
-      Original(original) => report_original(original)
       cli.Error(e) => cli.report(e)
       io.Error(e) => io.report(2, "shrink: {e}")
     }

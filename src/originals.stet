@@ -3,48 +3,71 @@
 import io
 import system
 import ./reading { reading_of, shrunk }
+import ./refusal { Refusal }
 import ./shrinker { Mistake }
 import ./streaming
 
-pub data Original { path: Text }
+// Remembers the files that it has cleared, so that a second look only reads one that has changed.
+pub type Guard { cleared: Map<Text, io.Stat> }
 
-// Fails if a save to `path` would replace an original.
-pub fn protect(path: Path) fails Original | io.Error {
-  if replaced_file(path) is some(stat) and stat.size > 0 { fail_if_original(io.open(path)) }
+pub fn Guard.new() -> Guard { Guard { cleared: Map() } }
+
+// Fails if a save to `path` would replace an original, or the file that `page` describes.
+pub fn Guard.check(edit self, path: Path, page: io.Stat?) fails Refusal | io.Error {
+  @clear(path.display(), page, () => destination(path), () => io.open(path))
 }
 
-// Fails if this file of `folder` is an original.
-pub fn protect_in(folder: io.Folder, entry: io.Entry) fails Original | io.Error {
-  if entry.stat.size > 0 { fail_if_original(folder.open(entry.name)) }
+// The same, for a file of `folder`. That may be another name for the page if it's been cleared
+// before, since the page then has a name of its own.
+pub fn Guard.check_in(edit self, folder: io.Folder, path: Str, page: io.Stat? = none)
+    fails Refusal | io.Error {
+  @clear(folder.name_of(path), page, () => folder.stat(path), () => folder.open(path))
 }
 
-// Describes the file that a save to `path` would replace. A pipe or a device isn't replaced, and
-// nor is the file behind a link that a save doesn't follow, such as /dev/stdout.
-fn replaced_file(path: Path) -> io.Stat? {
+// Reading a file takes time, so it looks again afterwards, until nothing has changed.
+fn Guard.clear(
+  edit self,
+  name: Str,
+  page: io.Stat?,
+  look: fn() -> io.Stat? fails io.Error,
+  open: fn() -> io.File fails io.Error,
+) fails Refusal | io.Error {
+  while look() is some(found) and found.kind is :file and @cleared.get(name) != found {
+    if page is some(source) and source.is_same_file(found) {
+      fail Refusal { culprit: name, objection: :moved_page }
+    }
+
+    if found.size > 0 { fail_if_original(open()) }
+    @cleared[name] = found
+  }
+}
+
+// Describes what a save to `path` would land on. A save follows most links, but not one to a
+// stream, such as /dev/stdout, so the file behind that is never replaced.
+fn destination(path: Path) -> io.Stat? {
   is_followed = Disk.save_target(path) is :other(_)
-  stat = try if is_followed { io.stat(path) } else { io.stat_no_follow(path) }
-  if stat.kind is :file { stat } else { none }
+  if is_followed { io.stat(path) } else { io.stat_no_follow(path) }
 }
 
 spec fn is_original(page: [u8]) -> Bool {
   reading_of(page) is none or shrunk(page).size < page.size
 }
 
-fn fail_if_original(file: io.File) fails Original | io.Error {
+fn fail_if_original(file: io.File) fails Refusal | io.Error {
   claim never uses files except [files.read]
   claim every page: List<u8> {
     if succeeds and io.holds(file.name, page) { not is_original(page) }
   }
 
   claim every page: List<u8> {
-    if fails Original { .. } and io.holds(file.name, page) { is_original(page) }
+    if fails Refusal { .. } and io.holds(file.name, page) { is_original(page) }
   }
 
   var input = file.reader()
   outcome = streaming.shrink(edit input, _ => {}) catch Mistake(_) {
-    fail Original { path: file.name }
+    fail Refusal { culprit: file.name, objection: :original }
   }
 
   total = outcome.savings.total()
-  if total.after < total.before { fail Original { path: file.name } }
+  if total.after < total.before { fail Refusal { culprit: file.name, objection: :original } }
 }

@@ -1,21 +1,13 @@
 // The output folder: what it may already hold, and how a site is written to it.
 import io
 import ./listing { Listing }
-import ./originals { Original }
+import ./originals { Guard }
+import ./refusal { Refusal }
 import ./site { Site, is_page }
 import ./site_savings { SiteSavings }
 
-pub table Objection | message: LogLine {
-  in_site           | "the output can't be the site's folder, or inside it"
-  holds_site        | "the site can't be inside the output folder"
-  stray_file        | "the site has no such file, so it would be uploaded by accident"
-  folder_for_file   | "this is a folder, but the site has a file there"
-}
-
-pub data Refusal { culprit: Text, objection: Objection }
-
 // Fails unless the site can safely be written to `target`, which needn't exist.
-pub fn check(site: Site, target: Path) fails Refusal | Original | io.Error {
+pub fn check(site: Site, target: Path, edit guard: Guard) fails Refusal | io.Error {
   claim never uses files except [files.read]
   claim if succeeds {
     io.is_within(target, site.path) returned false
@@ -31,10 +23,14 @@ pub fn check(site: Site, target: Path) fails Refusal | Original | io.Error {
   }
 
   folder = io.Folder.open_to_read(target) catch io.Error { reason: :missing, .. } { return }
+  check_folder(site, folder, edit guard)
+}
+
+fn check_folder(site: Site, folder: io.Folder, edit guard: Guard) fails Refusal | io.Error {
   held = listing.list(folder)
   check_contents(site.listing, held, folder)
   for entry in held.files {
-    if is_page(entry.name) { originals.protect_in(folder, entry) }
+    if is_page(entry.name) { guard.check_in(folder, entry.name) }
   }
 }
 
@@ -70,7 +66,8 @@ fn check_contents(wanted: Listing, held: Listing, folder: io.Folder) fails Refus
 fn identity(stat: io.Stat) -> (Int, Int) { (stat.device, stat.inode) }
 
 // Writes each of the site's files to the same path in `target`, whole or not at all.
-pub fn write(site: Site, measured: SiteSavings, target: Path) fails Refusal | io.Error {
+pub fn write(site: Site, measured: SiteSavings, target: Path, edit guard: Guard)
+    fails Refusal | io.Error {
   // It removes nothing, and only changes what's below `target`.
   claim never uses files except [
     files.read,
@@ -101,7 +98,7 @@ pub fn write(site: Site, measured: SiteSavings, target: Path) fails Refusal | io
   folder = io.Folder.open_or_create(target)
 
   // The name may have come to lead somewhere else since `check`. This handle can't.
-  check_contents(site.listing, listing.list(folder), folder)
+  check_folder(site, folder, edit guard)
 
   var made = Set<Text>()
   for entry in site.listing.files {
@@ -110,7 +107,10 @@ pub fn write(site: Site, measured: SiteSavings, target: Path) fails Refusal | io
       made.add(parent)
     }
 
-    folder.save_with(entry.name, add => site.send(entry, add))
+    folder.save_with(entry.name, add => {
+      site.send(entry, add)
+      if is_page(entry.name) { guard.check_in(folder, entry.name, entry.stat) }
+    })
   }
 
   // Another program may have written here meanwhile, and some disks take two names for one.

@@ -9,7 +9,10 @@ fn disk_with_site() -> FakeDisk {
   disk
 }
 
-fn check_target(target: Path) { check(Site.open("top/site"), target) }
+fn check_target(target: Path) {
+  var guard = Guard()
+  check(Site.open("top/site"), target, edit guard)
+}
 
 fn refusal_of(target: Path) -> Refusal? {
   check_target(target) catch Refusal(refusal) { return refusal }
@@ -85,5 +88,6 @@ test "an edit that keeps a page's size and time can't make the total wrong" {
   time = site.listing.files[0].stat.modified
   io.open_to_write("top/site/a.fan").write_at(0, each("a more", "a <!x "))
   file_details.set_times("top/site/a.fan", time, time)
-  expect write(site, measured, "upload") fails io.Error { reason: :changed, .. }
+  var guard = Guard()
+  expect write(site, measured, "upload", edit guard) fails io.Error { reason: :changed, .. }
 }

@@ -37,4 +37,17 @@ for way_in in named redirected open_for_writing partly_read; do
   [ "$(sort -u out)" = 'old words' ]
 done
 
+# Each version of this page is fine, but a mixture of the two has a mistake.
+script() { echo "<script>$1"; yes 'go( 1 ) ;' | head -n 200000; echo '</script>'; }
+script '/* new */' > new
+for way_in in named redirected open_for_writing; do
+  script '' > page
+  { code=0; $way_in 2> err || code=$?; echo $code > code; } \
+    | { head -c 1 > out; cp new page; cat > out; }
+  if [ "$(cat code)" != 2 ] || ! grep -q 'has changed' err; then
+    echo "$way_in, a script saved again: exit code $(cat code): $(cat err)"
+    failed=1
+  fi
+done
+
 exit $failed

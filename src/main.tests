@@ -826,3 +826,24 @@ test "a page that's moved onto the output is only lost in the run's last instant
     expect unguarded_operations(source, target, each(Move.all), each(true, false)) <= 3
   })
 }
+
+fn script_of(lines: Int) -> Text { "<script>\n{"go( 1 ) ;\n".repeat(lines)}</script>" }
+
+test "a run answers for one version of a page, or says that it has changed" with scenarios {
+  with_tool(() => {
+    // Each version takes several reads, and the last has a mistake of its own.
+    first = script_of(1500)
+    second = each(script_of(500), script_of(2500), " " + script_of(1500), script_of(1000) + "<!x")
+    command = each("site/a.fan", "site/a.fan -o out", "site", "site -o upload")
+    answers = [second, first].map(version => {
+      write_file("site/a.fan", version)
+      run_command(command)
+    })
+
+    result = run_with_meddling(command, () => write_file("site/a.fan", second))
+    if not answers.has(result) {
+      expect result.exit_code == 2
+      expect result.stderr == "shrink: \"site/a.fan\": it has changed since it was read\n"
+    }
+  })
+}

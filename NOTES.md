@@ -11,7 +11,7 @@
 5. The savings that I'm shown are the real ones.
 6. A page with a mistake in it is refused, and never costs me a file that I already have, unless my shell has emptied it for `>`.
 7. The output never lands on the file that my page is being read from, even if I rename it during the run, short of the save's last instant.
-8. If I save my page during a run, the run stops or shrinks one whole version, never a mixture.
+8. If I save my page during a run, the run stops or shrinks one whole version, never a mixture, and isn't blamed for a mixture's mistake.
 9. I'm told that it fits only if it does: the total is exactly the bytes that I'd upload, and with an allowance, exit 0 means that they're within it.
 10. Nothing in my site's own folder is ever created, changed or removed, except by messages that I send there myself, as with `2>> site/log`.
 11. One page with a mistake leaves my whole output folder as it was.

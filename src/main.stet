@@ -8,8 +8,9 @@ import ./refusal { Refusal }
 import ./savings { Savings }
 import ./shrinker { Mistake }
 import ./site { Mistakes, Site }
-import ./streaming
+import ./streaming { Outcome }
 import ./upload
+import ./versions
 
 // Strips the comments and the spare blanks from a fan page or a site, and shows the bytes saved.
 data Options {
@@ -43,28 +44,49 @@ fn stat_stream(name: Path) -> io.Stat? {
   io.stat(name) catch io.Error { reason: :denied, .. } { none }
 }
 
+// Shrinks the page, which has to stay the version that `original` describes.
+fn shrink_input(page: io.File?, original: io.Stat?, write: fn([u8]) fails io.Error) -> Outcome {
+  claim streaming.shrink.calls.size <= 1
+  claim if succeeds {
+    any streaming.shrink returned outcome { result == outcome }
+  }
+
+  claim if succeeds { result.savings.size_after() == result.sent.size }
+
+  name: Str = if page is some(file) { file.name } else { "standard input" }
+  versions.read_one(
+    name,
+    original,
+    () => stat_page(page),
+    () => {
+      var input = if page is some(file) { file.reader() } else { io.stdin() }
+      streaming.shrink(edit input, write)
+    },
+  )
+}
+
 // Returns the size of the shrunk page.
 fn shrink_page(options: Options) -> Size {
   claim never uses files except [files.read, io.save_or_print]
   claim io.save_or_print.calls.size <= 1
-  claim streaming.shrink.calls.size <= 1
+  claim shrink_input.calls.size <= 1
 
   // A file is only replaced once the whole page has been accepted.
-  claim before Disk.publish(_, _, _) { streaming.shrink returned _ }
+  claim before Disk.publish(_, _, _) { shrink_input returned _ }
 
   // A run only succeeds if the page was accepted and its output was written.
-  claim if succeeds { streaming.shrink returned _ and io.save_or_print returned _ }
+  claim if succeeds { shrink_input returned _ and io.save_or_print returned _ }
   claim if succeeds and not options.quiet { io.print_error called }
 
   // The size that's held against the allowance is that of what was sent.
   claim if succeeds {
-    any streaming.shrink returned outcome { result == outcome.sent.size }
+    any shrink_input returned outcome { result == outcome.sent.size }
   }
 
   // The savings that are shown are this page's, and only once its output has been written.
   claim before io.print_error(shown) {
     io.save_or_print returned _
-      and any streaming.shrink returned outcome { shown == outcome.savings.report().trim_end() }
+      and any shrink_input returned outcome { shown == outcome.savings.report().trim_end() }
   }
 
   source = options.page?.path()
@@ -81,11 +103,7 @@ fn shrink_page(options: Options) -> Size {
 
   var saved = Savings()
   io.save_or_print(target, write => {
-    var input = if page is some(file) { file.reader() } else { io.stdin() }
-    saved = streaming.shrink(edit input, write).savings
-
-    // A page that was saved meanwhile may have been read as a mixture of two versions.
-    if stat_page(page) != original { fail io.Error { path: input.name, reason: :changed } }
+    saved = shrink_input(page, original, write).savings
 
     // Something else may have been moved to the output's name meanwhile.
     if target is some(path) { guard.check(path, original) }

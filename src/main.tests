@@ -125,7 +125,7 @@ test "a page that's saved during a run is shrunk as one version, or not at all" 
     first = "a  ".repeat(5000)
     second = "b  ".repeat(each(2000, 5000, 8000))
     write_file("page", first)
-    operation = each(1..=30)
+    operation = each(1..=50)
     (result, save) = sim.pause_at_file_operation(
       operation,
       1m,
@@ -136,7 +136,7 @@ test "a page that's saved during a run is shrunk as one version, or not at all" 
       },
     )
 
-    if operation == 30 { expect save is none }  // So no operation was left out.
+    if operation == 50 { expect save is none }  // So no operation was left out.
     out = read_file("out") else panic("the output is never removed")
     if result.exit_code == 0 {
       expect [first, second].any(version => out.words().list() == version.words().list())

@@ -6,6 +6,7 @@ import ./reading { reading_of, shrunk }
 import ./refusal { Refusal }
 import ./shrinker { Mistake }
 import ./streaming
+import ./versions
 
 // Remembers the files that it has cleared, so that a second look only reads one that has changed.
 pub type Guard { cleared: Map<Text, io.Stat> }
@@ -37,7 +38,11 @@ fn Guard.clear(
       fail Refusal { culprit: name, objection: :moved_page }
     }
 
-    if found.size > 0 { fail_if_original(open()) }
+    if found.size > 0 {
+      file = open()
+      versions.read_file(file, file.stat(), () => fail_if_original(file))
+    }
+
     @cleared[name] = found
   }
 }

@@ -5,6 +5,7 @@ import ./savings { Savings }
 import ./shrinker { Mistake }
 import ./site_savings { SiteSavings }
 import ./streaming
+import ./versions
 
 pub type Site { pub readonly path: Path, folder: io.Folder, pub readonly listing: Listing }
 
@@ -60,24 +61,14 @@ pub fn Site.send(self, entry: io.Entry, write: fn([u8]) fails io.Error) fails io
     _ = @shrink_page(entry, write) catch Mistake(_) { fail @folder.error(entry.name, :changed) }
   } else {
     file = @folder.open(entry.name)
-    file.read_with(write)
-    fail_if_changed(file, entry)
+    versions.read_file(file, entry.stat, () => file.read_with(write))
   }
 }
 
 fn Site.shrink_page(self, entry: io.Entry, write: fn([u8]) fails io.Error) -> Savings {
   file = @folder.open(entry.name)
-  var input = file.reader()
-  outcome = streaming.shrink(edit input, write) catch Mistake(mistake) {
-    // A mixture of two versions can have a mistake that neither of them has.
-    fail_if_changed(file, entry)
-    fail mistake
-  }
-
-  fail_if_changed(file, entry)
-  outcome.savings
-}
-
-fn fail_if_changed(file: io.File, listed: io.Entry) {
-  if file.stat() != listed.stat { fail file.error(:changed) }
+  versions.read_file(file, entry.stat, () => {
+    var input = file.reader()
+    streaming.shrink(edit input, write).savings
+  })
 }

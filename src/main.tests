@@ -847,3 +847,49 @@ test "a run answers for one version of a page, or says that it has changed" with
     }
   })
 }
+
+type Edit = emptied | grown | renamed_over | removed
+
+fn edit_file(path: Str, how: Edit) {
+  match how {
+    :emptied => write_file(path, "")
+    :grown => write_file(path, "g".repeat(200_000))
+    :renamed_over => {
+      write_file("draft", "r".repeat(200_000))
+      move_file("draft", path)
+    }
+    :removed => scenarios.remove_file(path)
+  }
+}
+
+test "a site that's only measured is reported as it is when the run ends" with scenarios {
+  with_tool(() => {
+    // The files come before and after a page that takes many reads.
+    long = "m  ".repeat(30_000)
+    files = [("a.fan", "a  a"), ("b.gif", "GIF"), ("m.fan", long[..]), ("z.gif", "GIF")]
+    name = each("a.fan", "b.gif", "m.fan", "z.gif")
+    how = each(Edit.emptied, :grown, :renamed_over, :removed)
+    var unnoticed = 0, operation = 0
+    loop {
+      operation += 1
+      write_files("site", files)
+      (result, edited) = sim.pause_at_file_operation(
+        operation,
+        1m,
+        () => run_command("site --allowance 100K"),
+        _ => edit_file("site/{name}", how),
+      )
+
+      if edited is none { break }
+      if result.exit_code == 2 {
+        expect result.stdout == "" and result.stderr.contains("site/{name}")
+        expect how is :removed or result.stderr.contains("has changed")
+      } else if result != run_command("site --allowance 100K") {
+        unnoticed += 1
+      }
+    }
+
+    // An edit can still come between the last looks at two files.
+    expect unnoticed < files.size
+  })
+}

@@ -36,6 +36,10 @@ pub fn Site.measure(self) -> SiteSavings fails Mistakes | io.Error {
     result.files.map(file => file.path) == @listing.files.map(entry => entry.name)
   }
 
+  // Neither counts nor mistakes are given unless every file is still as it was listed.
+  claim if succeeds or fails Mistakes(_) { Site.fail_if_changed returned _ }
+  claim before Site.shrink_page(_, _, _) { Site.fail_if_changed never called }
+
   var saved = SiteSavings(), refused = List<RefusedPage>()
   for entry in @listing.files {
     if is_page(entry.name) {
@@ -46,12 +50,27 @@ pub fn Site.measure(self) -> SiteSavings fails Mistakes | io.Error {
 
       saved.add_page(entry.name, page)
     } else {
-      saved.add_other(entry.name, @folder.open(entry.name).size())
+      _ = @folder.open(entry.name)  // It has to be readable, to be uploaded.
+      saved.add_other(entry.name, entry.stat.size)
     }
   }
 
+  @fail_if_changed()
   if not refused.is_empty() { fail Mistakes { pages: refused } }
   saved
+}
+
+// A file may have been saved at any time since the listing, before its turn or after it.
+fn Site.fail_if_changed(self) {
+  claim if succeeds {
+    every entry in @listing.files {
+      any io.Folder.stat(_, path) returned found { path == entry.name and found == entry.stat }
+    }
+  }
+
+  for entry in @listing.files {
+    if @folder.stat(entry.name) != entry.stat { fail @folder.error(entry.name, :changed) }
+  }
 }
 
 // Passes `write` what's to be uploaded for one of the files of a site that has been measured.

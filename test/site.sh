@@ -76,6 +76,10 @@ for file in site/a.fan twin shortcut/pics/b.gif site/.old/report; do
   expect_exit 2 site -o upload 1<> $file
 done
 
+echo keep > site/.notes
+ln site/.notes hidden_twin
+expect_exit 2 site >> hidden_twin
+
 # A file that no longer has a name is as good a place for it as any.
 { rm report; expect_exit 0 site; } > report
 

@@ -29,7 +29,7 @@
 - "Either case" includes a mixture, so `a.Fan` is a page.
 - A link or a pipe whose name starts with `.` is ignored like any other such name. The site and the output folder may themselves be named through links.
 - The output folder may hold empty folders that the site doesn't have, but not a folder where the site has a file.
-- A site is refused with 2 if standard output is a file in its folder, as with `> site/report`, even under `-q`.
+- A site is refused with 2 if standard output is a file in its folder, as with `> site/report`, or is a hard link to one, hidden or not, even under `-q`.
 - A site's file counts as changed if that happens at any time between the listing of the site and the end of its measuring, or with `-o`, while it's waiting to be written or being read for that. Some of the output may have been replaced by then, even if the change was a mistake.
 - A run exits with 2 if the output folder doesn't end up with just the measured files, at their measured sizes, as when another program writes there meanwhile.
 - An output that's unsafe in another way, as when it's the page itself or holds a file that the site doesn't have, is refused for that before any original is named.

@@ -1,5 +1,6 @@
 // shrink [PAGE | SITE] [-o OUTPUT] [-q] [--allowance SIZE]
 import cli
+import file_details
 import io
 import system
 import ./allowance { Allowance }
@@ -113,12 +114,20 @@ fn shrink_page(options: Options) -> Size {
   saved.total().after
 }
 
-// Standard output may be another name for one of the site's files, or a hidden file in its folder.
+// Standard output may be any file in the site's folder, hidden or not, and by any of its names.
 fn would_print_into(original: Site) -> Bool {
   stat = stat_stream("/dev/stdout") else return false
   stat.kind is :file
     and (original.listing.files.any(entry => entry.stat.is_same_file(stat))
-      or io.is_within("/dev/stdout", original.path))
+      or io.is_within("/dev/stdout", original.path)
+      or (stdout_has_another_name() and original.holds_anywhere(stat)))
+}
+
+// Most files have just the name that they were opened by, which spares a search of hidden folders.
+// If that name has been removed, Linux says so at the end of the path.
+fn stdout_has_another_name() -> Bool {
+  links = file_details.metadata("/dev/stdout", true)?.links else return false
+  links > 1 or (links == 1 and io.real_path("/dev/stdout").ends_with(" (deleted)"))
 }
 
 // Returns the size of the shrunk site.

@@ -20,6 +20,16 @@ pub fn Site.open(path: Path) -> Site {
   Site { path, folder, listing: found }
 }
 
+// Searches the whole folder for this file, hidden names included. A hidden folder that may not be
+// read is passed over, since it's no part of the site.
+pub fn Site.holds_anywhere(self, file: io.Stat) -> Bool {
+  entries = @folder.walk(enter: _ => true, on_failure: (_, failure) => {
+    if failure.reason is not :denied { fail failure }
+  })
+
+  entries.any(entry => entry.stat.is_same_file(file))
+}
+
 pub fn is_page(path: Str) -> Bool { path.last_bytes(4).equals_no_case_ascii(".fan") }
 
 // Shrinks every page, and keeps only the counts.

@@ -58,6 +58,15 @@ spec fn is_original(page: [u8]) -> Bool {
   reading_of(page) is none or shrunk(page).size < page.size
 }
 
+// So a run is never refused for what an earlier one wrote.
+pub proof fn no_output_is_an_original(page: [u8]) {
+  require reading_of(page) is not none
+  claim not is_original(shrunk(page))
+
+  reading.shrinking_keeps_the_reading(page)
+  reading.shrinking_again_changes_nothing(page)
+}
+
 fn fail_if_original(file: io.File) fails Refusal | io.Error {
   claim never uses files except [files.read]
   claim every page: List<u8> {

@@ -4,7 +4,7 @@ import ./lexer { Held, Move, State }
 import ./nesting { Nesting }
 import ./tokens { Section, Token }
 
-part proofs/same_reading, proofs/same_sections
+part proofs/same_reading, proofs/same_sections, proofs/shrunk_again
 
 // A token reads as what the gap before it means and its own kind, and then each of its bytes.
 // Strings and preformatted text are tokens too. A credit reads as each of its bytes.
@@ -71,6 +71,17 @@ pub proof fn shrinking_keeps_the_reading(page: [u8]) {
   stays_in_step(page)
   ends_in_step(reader, reader_after(kept_so_far(page)))
   reads_on(kept_so_far(page), reader.released_bytes(reader.state))
+}
+
+pub proof fn shrinking_again_changes_nothing(page: [u8]) {
+  require reading_of(page) is not none
+  claim shrunk(shrunk(page)) == shrunk(page)
+
+  reader = reader_after(page)
+  stays_in_step(page)
+  keeps_what_was_kept(page)
+  keeps_the_end(reader, reader_after(kept_so_far(page)))
+  stays_shrunk(kept_so_far(page), reader.owed())
 }
 
 // Has a Machine's fields, and also the marks of all that it has read.

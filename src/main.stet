@@ -75,6 +75,19 @@ fn shrink_page(options: Options) -> Size {
   // A file is only replaced once the whole page has been accepted.
   claim before Disk.publish(_, _, _) { shrink_input returned _ }
 
+  // What's at the output's name is checked before the save begins, and again just before it ends.
+  claim before io.save_or_print(into, _) {
+    if into is some(path) {
+      any Guard.check(_, checked, _) returned _ { checked == path }
+    }
+  }
+
+  claim before Disk.publish(_, _, _) {
+    if options.out is not none {
+      after shrink_input returned _ { Guard.check returned _ }
+    }
+  }
+
   // A run only succeeds if the page was accepted and its output was written.
   claim if succeeds { shrink_input returned _ and io.save_or_print returned _ }
   claim if succeeds and not options.quiet { io.print_error called }

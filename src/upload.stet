@@ -14,6 +14,10 @@ pub fn check(site: Site, target: Path, edit guard: Guard) fails Refusal | io.Err
       and io.is_within(site.path, target) returned false
   }
 
+  claim if succeeds {
+    check_folder returned _ or io.Folder.open_to_read failed io.Error { reason: :missing, .. }
+  }
+
   if io.is_within(target, site.path) {
     fail Refusal { culprit: target.display(), objection: :in_site }
   }
@@ -26,10 +30,22 @@ pub fn check(site: Site, target: Path, edit guard: Guard) fails Refusal | io.Err
   check_folder(site, folder, edit guard)
 }
 
+spec fn is_checked(entry: io.Entry) -> Bool {
+  not is_page(entry.name) or any Guard.check_in(_, _, path, _) returned _ { path == entry.name }
+}
+
 fn check_folder(site: Site, folder: io.Folder, edit guard: Guard) fails Refusal | io.Error {
+  claim if succeeds {
+    any listing.list returned found {
+      every entry in found.files { is_checked(entry) }
+    }
+  }
+
   held = listing.list(folder)
   check_contents(site.listing, held, folder)
-  for entry in held.files {
+  for at, entry in held.files {
+    invariant every done in held.files[..at] { is_checked(done) }
+
     if is_page(entry.name) { guard.check_in(folder, entry.name) }
   }
 }
@@ -78,6 +94,7 @@ pub fn write(site: Site, measured: SiteSavings, target: Path, edit guard: Guard)
   claim before io.Folder.open_or_create(path) { path == target }
   claim before io.Folder.save_with(into, _, _, _, _) {
     check_contents returned _
+      and check_folder returned _
       and any io.Folder.open_or_create returned opened { into.name == opened.name }
   }
 

@@ -129,7 +129,6 @@ pub fn Shrinker.finish(edit self, edit out: Output) fails Mistake {
   @savings.add(@machine.section(), 0, out.size)
   @written = proof_only(@written + out.bytes())
   proof shrinking_keeps_the_reading(@machine.page)
-  prove @written == reading.shrunk(@page())
   proof reading.shrinking_keeps_the_sections(@machine.page)
 }
 

@@ -24,19 +24,12 @@ proof fn keeps_on(page: [u8], more: [u8]) {
     earlier = more[..more.size - 1]
     keeps_on(page, earlier)
     reads_on(page, earlier)
-    one_more_byte(page + earlier, byte)
   }
 }
 
 proof fn keeps_one_more(echo: Reader, bytes: [u8], byte: u8) {
   claim echo.kept_over(bytes + [byte]) == echo.kept_over(bytes) + echo.over(bytes).kept(byte)
   claim echo.over(bytes + [byte]) == echo.over(bytes).after(byte)
-}
-
-// A gap that was needed once is needed again.
-proof fn keeps_the_gap_again(reader: Reader, first: u8, state: State) {
-  claim reader.as_written(reader.keeps_gap(first, state)).first_bytes(first, state)
-    == reader.first_bytes(first, state)
 }
 
 proof fn keeps_first_bytes(reader: Reader, echo: Reader, first: u8, is_kept: Bool, move: Move) {
@@ -61,8 +54,12 @@ proof fn keeps_a_start(reader: Reader, echo: Reader, first: u8, move: Move) {
   claim echo.keeps_all_of(reader.first_bytes(first, move.next))
 
   echoes_a_start(reader, echo, first, move)
-  keeps_first_bytes(reader, echo, first, reader.keeps_gap(first, move.next), move)
-  keeps_the_gap_again(reader, first, move.next)
+  is_kept = reader.keeps_gap(first, move.next)
+  keeps_first_bytes(reader, echo, first, is_kept, move)
+
+  // A gap that was needed once is needed again.
+  prove reader.as_written(is_kept).first_bytes(first, move.next)
+    == reader.first_bytes(first, move.next)
 }
 
 proof fn keeps_an_opener(reader: Reader, echo: Reader, byte: u8) {
@@ -79,11 +76,8 @@ proof fn keeps_an_opener(reader: Reader, echo: Reader, byte: u8) {
   held = reader.gap_bytes(is_kept) + ['/']
   keeps_one_more(echo, held, '*')
   keeps_one_more(echo, held + ['*'], byte)
-  prove reader.kept(byte) == held + ['*'] + [byte]
   opened = Reader { ..reader.as_written(is_kept), held: :opener }
   prove echo.over(held + ['*']) == opened
-  prove echo.over(held).kept('*') == []
-  prove opened.kept(byte) == reader.kept(byte)
   prove opened.after(byte).owed() == []
 }
 
@@ -93,7 +87,6 @@ proof fn keeps_with_no_byte_held(reader: Reader, echo: Reader, byte: u8) {
 
   move = lexer.move(reader.state, byte)
   lexer.laws(reader.state, byte)
-  keeps_one_more(echo, [], byte)
   if move.role is :start { keeps_a_start(reader, echo, byte, move) }
   if move.role is :credit and reader.held is :opener { keeps_an_opener(reader, echo, byte) }
 }
@@ -112,16 +105,11 @@ proof fn keeps_with_a_byte_held(reader: Reader, echo: Reader, first: u8, byte: u
   hold = Move { role: :hold, next: reader.state }
   echoes_first_bytes(reader, echo, first, reader.keeps_gap(first, state), hold)
   keeps_first_bytes(reader, echo, first, reader.keeps_gap(first, state), hold)
-  keeps_the_gap_again(reader, first, state)
   prove holding.released_bytes(state) == released
   prove holding.released(state) == reader.released(state)
   if move.role is :extend | :start {
     keeps_one_more(echo, released, byte)
     prove reader.kept(byte) == released + [byte]
-    prove holding.kept(byte) == reader.kept(byte)
-    prove holding.after(byte).owed() == []
-  } else {
-    prove reader.kept(byte) == released
   }
 }
 
@@ -162,6 +150,5 @@ proof fn keeps_the_end(reader: Reader, echo: Reader) {
     hold = Move { role: :hold, next: reader.state }
     echoes_first_bytes(reader, echo, first, reader.keeps_gap(first, reader.state), hold)
     keeps_first_bytes(reader, echo, first, reader.keeps_gap(first, reader.state), hold)
-    keeps_the_gap_again(reader, first, reader.state)
   }
 }

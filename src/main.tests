@@ -893,3 +893,17 @@ test "a site that's only measured is reported as it is when the run ends" with s
     expect unnoticed < files.size
   })
 }
+
+test "an output that can't be read may be an original, so it's only replaced if it's empty"
+    with scenarios {
+  with_tool(() => {
+    command = each("site/a.fan -o upload/a.fan -q", "site -o upload -q")
+    write_file("site/a.fan", "a  b")
+    write_file("upload/a.fan", "my  page")
+    main_host().run_function(() => file_details.chmod("upload/a.fan", 0o200))
+    expect_refused(command, "\"upload/a.fan\": access is denied")
+
+    main_host().run_function(() => io.open_to_write("upload/a.fan").resize(0))
+    expect run_command(command) == CommandResult {}
+  })
+}

@@ -1,8 +1,5 @@
 # Notes
 
-## Open questions
-- May one blank stay between a `<`, or a script's `/`, and a credit? The ticket drops every blank in a credit's gap, but `a < /*! c */ b` would then hold `</`, and `a / /*! c */ b` would hold `//`, which turns the rest of its line into a comment. Both break rule 1, so today that blank stays.
-
 ## Rules that must always hold
 1. My shrunk page reads as exactly the same tokens and statement endings as the one I wrote, apart from comments.
 2. My strings and my preformatted text, text art included, stay byte for byte.
@@ -30,7 +27,7 @@
 - A link or a pipe whose name starts with `.` is ignored like any other such name. The site and the output folder may themselves be named through links.
 - The output folder may hold empty folders that the site doesn't have, but not a folder where the site has a file.
 - A site is refused with 2 if standard output is a file in its folder, as with `> site/report`, or is a hard link to one, hidden or not, even under `-q`.
-- A site's file counts as changed if that happens at any time between the listing of the site and the end of its measuring, or with `-o`, while it's waiting to be written or being read for that. Some of the output may have been replaced by then, even if the change was a mistake.
+- A site's file counts as changed if that happens at any time between the listing of the site and the end of its measuring, or with `-o`, the file's last reading. A file that's added meanwhile is left out. Some of the output may have been replaced by then, even if the change was a mistake.
 - A run exits with 2 if the output folder doesn't end up with just the measured files, at their measured sizes, as when another program writes there meanwhile.
 - An output that's unsafe in another way, as when it's the page itself or holds a file that the site doesn't have, is refused for that before any original is named.
 - An original that comes to the output during a run is refused too, though some of a site's output may have been replaced by then.

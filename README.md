@@ -25,9 +25,17 @@ In a style or a script, a comment that starts with `/*!` is a [credit](FORMAT.md
     $ echo '<style> /*! Theme by Juno */ /* mine */ a { } </style>' | tmp/shrink -q
     <style>/*! Theme by Juno */a{}</style>
 
-It exits with 1 if the page has a mistake, and with 2 for a wrong option, a file that can't be read or written, or a page that changes while it's being read. A file named by `-o` is replaced whole or not at all. It refuses to write onto the page itself, by `-o` or by standard output.
+It exits with 1 if the page has a mistake, and with 2 for a wrong option, a file that can't be read or written, an original that `-o` would replace, or a page that changes while it's being read. A file named by `-o` is replaced whole or not at all. It refuses to write onto the page itself, by `-o` or by standard output.
 
 It has been measured at about 150 MB a second, in about 1 MB of memory, on pages of up to 5 GB.
+
+## Your originals
+A file is an *original* if shrinking it would make it smaller, or would find a mistake in it. If `-o` would replace one, the run exits with 2 before writing anything, even if its input has a mistake.
+
+    $ tmp/shrink upload -o site
+    shrink: site/index.fan: this looks like an original page, so delete it first if you do want it replaced
+
+For a single page, that covers any file that `-o` names, but not a pipe or a device. For a site, it covers the output folder's pages, and the first in path order is named. Empty files and earlier outputs are replaced, and so are a site's other files. To tell, it shrinks the old output too, so replacing one takes up to twice as long as making it.
 
 ## A whole site
     tmp/shrink site -o upload --allowance 500K
@@ -39,7 +47,10 @@ The report goes to standard output. It has a row for each file, with the largest
 If any page has a mistake, each such page is named, nothing is written, and it exits with 1. It exits with 2 before writing anything if:
 - the two folders are the same, or one is inside the other
 - the output holds a file that the site doesn't have
+- one of the output's pages is an original
 - either holds a symbolic link, or anything else that's neither a file nor a folder
+- standard output is a file in the site, even a hidden one or through a hard link
+- one of the site's files changes while the site is being measured
 
 A site of 7 GB has been measured in under 2 MB of memory, and one of 100,000 files in 70 MB. With `-o`, each page is shrunk twice: once to check it, and once to write it.
 
@@ -52,15 +63,23 @@ A site of 7 GB has been measured in under 2 MB of memory, and one of 100,000 fil
 When it's too big, the output is still written, and it exits with 3. `-q` leaves out the `fits` line, but never the `too big` one.
 
 ## Limits
-- Its pages only look like HTML, so don't use it on real HTML or JavaScript.
+- Its pages only look like HTML, so don't use it on real HTML or JavaScript. `x = /a  b/` becomes `x=/a b/`, for example.
+- A page has to be in UTF-8 or a one-byte encoding. One that's saved as UTF-16 may be garbled, with no warning.
+- A line break between two tags is dropped, so `<b>Paper</b>` and `<i>Moths</i>` on two lines show as "PaperMoths".
+- A mistyped tag or comment isn't always a mistake, and can cost text. `<pre/>` opens no section, so the art after it loses its blanks, and a comment that ends with `->` runs on to the next `-->`.
 - The report has a row for each kind of section, so two scripts share a row.
 - A page that's malformed, or nested more than 256 deep, is refused, since a guess at where a string or a statement ends could change it.
-- `-o` replaces its file even when the page comes from a pipe, which doesn't say where its bytes came from. So `cat page | shrink -o page` loses the page's comments, and `cat typo | shrink -o out` empties out.
+- A page with nothing to strip isn't protected, since it can't be told from an earlier output. `-o` replaces it.
+- The output's name is looked at again just before each save ends, but the last instant can't be guarded. A page that's moved or saved there while the finished output is being synced and renamed is lost. For a large output on a slow disk, that can take seconds.
+- A pipe doesn't say whether its writer failed, so `cat typo | shrink -o out` empties an earlier output.
 - Standard output doesn't wait until the whole page is accepted, so `shrink broken > out` leaves a part of a page there.
-- `shrink page > page` is refused too late, since the shell has emptied the file by then.
+- `shrink page > page` is refused too late, since the shell has emptied the file by then. Nor does anything protect another original from `>`.
+- A change during a run is noticed by the file's size and time. So one that keeps both, as `cp -p` can, is missed, and the output may be a mixture. A save that's paused for the whole run is missed too, and the part that's there is shrunk.
+- New files and folders get the usual permissions, and not those of the site's. So a private file may come out readable by all.
 - Ctrl-C leaves the old output whole, and a hidden `.NAME.….saving~` beside it until the next save to that name. Take care not to upload that: a site's total doesn't count hidden files.
 - A site's files are replaced one by one, so a run that's stopped, or exits with 2, may leave some old and some new.
-- Standard error goes wherever you send it, even into the site. So `2>> site/log` adds any messages to a file of the site.
+- Standard error goes wherever you send it, even into the site. So `2>> site/log` adds any messages to a file of the site, and `2>> page` adds the report to the page.
+- A hard link from standard output to a file of the site is missed if that file is in a hidden folder that can't be read, or if the link's own path is too long to look up.
 - A folder that's mounted in two places is only recognized if the output folder exists already, and isn't in a hidden folder of the site. So don't name a new output folder through a second mount of the site.
 
 ## What's proved
@@ -68,41 +87,48 @@ These hold of the shrinking of any page, as long as nothing changes the page mea
 - The output reads as the same tokens, byte for byte, with the same spaces and statement endings between them. Strings are tokens too, and preformatted text loses no byte.
 - The output has the page's credits, byte for byte, in order and between the same tokens.
 - The output is never larger than the page, and nor is any kind of section.
+- The output is never an original: it has no mistake, and shrinking it again changes nothing.
 - The counts for each kind of section are its real sizes in the page and in the output, and they add up to the real totals.
 - A page is refused just when it has a mistake, unless reading or writing fails first. The line that's given is the one where the first mistake shows.
 - No page under 2^56 bytes can crash the shrinking. The page is asked for in pieces of at most 64 KB, and shrinking a piece always ends, and allocates no memory.
 
 These hold of the command on a single page (src/main.stet).
 - Apart from printing, it saves at most one file, and only replaces it once the whole page has been accepted.
+- That file's name has passed the check for originals before the save begins, and again after the page has been read.
 - The report is made from those counts, and is only shown once the output has been written. Without `-q`, a run that succeeds always shows it.
 - The size that's compared with the allowance is the output's.
 
 These hold of the command on a site.
 - Apart from printing, it changes nothing without `-o`. With `-o`, it changes nothing until every page has been accepted, and it has checked that neither folder is inside the other. So a run that's refused for a mistake changes nothing.
+- Nor does it change anything until each page that's in the output folder has passed the check for originals.
 - After that it only makes folders, and saves files in the output folder.
+- Neither counts nor mistakes are given unless, after the last page has been read, each file has the size, time and identity that it was listed with.
 - Each file is counted once, and the total is the sum of those counts. The report is only shown once any output has been written.
 
 These hold of both.
+- When the check for originals reads a file, it refuses just those that are originals, unless reading fails or the file changes meanwhile.
 - Apart from `--help` and the like, it only exits with 0 once every page has been accepted and any output written, with a total that's within any allowance. A run that finishes with a larger total exits with 3.
-- A run that stops for a mistake exits with 1. One that stops for an unsafe output folder, or for a failure to read or write, exits with 2.
+- A run that stops for a mistake exits with 1. One that stops for an original or an unsafe output folder, or for a failure to read or write, exits with 2.
 
 ### Where the proofs stop
 - "Token", "credit", "section" and "mistake" mean what the program itself takes them to be (src/reading.stet). That it agrees with FORMAT.md, as in telling a credit from other comments, is only tested.
 - "The output" is the bytes that the shrinking hands over to be written (`send` in src/streaming.stet). That those bytes, and no others, reach the file or standard output is only tested.
 - For a site, "every page" and "each file" mean the ones that it found. Finding them, telling a page by its name, and giving each file its own contents and its real size are only tested.
-- The command is proved not to succeed when it shouldn't. That it does succeed on a good page or site, and otherwise stops for the right reason, is only tested. [REVIEWS.md](REVIEWS.md) has a case where the reason is wrong.
+- The command is proved not to succeed when it shouldn't. That it does succeed on a good page or site, and otherwise stops for the right reason, is only tested.
+- That the check for originals reads the file that a save would replace, and only skips one that's empty or that it has read already, is only tested.
 - The proofs take the standard library's claims as given, and rest on a few laws of the token tables, which each build checks for every entry.
 
 ## What's only tested
 - That the program's token tables and gap rules are FORMAT.md's, such as where a string, a credit, a statement or a section ends. Every byte in every state of the lexer is compared with a separate plain reader, src/model.tests, and so are generated, damaged and truncated pages. That compares their tokens and credits, each section's counts, and a mistake's problem and line.
-- That no ordinary comment or spare blank is left, which blank a kept gap becomes, and that a second shrinking changes nothing. The plain reader fixes every byte of the output, which is how a page with no credit is held to shrinking as it did before credits were kept.
+- That no ordinary comment or spare blank is left, and which blank a kept gap becomes. The plain reader fixes every byte of the output, which is how a page with no credit is held to shrinking as it did before credits were kept.
 - Which problem a mistake is said to be, and the text of the messages and of the report: which count goes where, and its subtractions, percentages and order.
 - How an allowance is read, and that its line is shown, with the right numbers.
 - That each of a site's files is counted at its real size, and comes out as it would alone, or byte for byte. Generated sites are compared with runs on their single files.
-- That the site is never changed, through symbolic or hard links, `..` or standard output. REVIEWS.md has one exception, for a hidden file. A second mount is only tested with made-up listings.
+- That the site is never changed, through symbolic or hard links, `..` or standard output. A second mount is only tested with made-up listings.
 - That every page with a mistake is named, and that a link or a pipe is refused.
 - The whole command's memory. test/memory.sh compares its peak on pages of about 1 MB and 120 MB, through files and pipes and in a site, so it would miss growth of under 4 MB. It's skipped without GNU time.
-- That a page or a site's file which changes during a run is noticed. That goes by its file's size and time, so it misses a change that keeps both, or one behind a pipe.
+- That a run is refused just when it would replace an original, and that a second run isn't. Generated runs go back and forth between two folders.
+- That a page or a site's file which changes while it's read is reported as changed, and that a page which is moved onto the output is kept. These are tried at each file operation of a run. A change behind a pipe can't be noticed.
 - That the files it opens are the ones that were named, that the output isn't the page, and that a save is whole or not at all, through crashes and two runs at once.
 
 ## What's checked at run time
@@ -121,6 +147,8 @@ After a site is written, the output folder is listed again. The run only succeed
 | shrinker.stet, savings.stet | A whole page, its lines and its savings |
 | streaming.stet | The loop that reads the pieces and writes them out |
 | reading.stet, proofs/ | What a page reads as, and why shrinking keeps that |
+| versions.stet | Noticing that a file changed while it was read |
+| originals.stet, refusal.stet | What `-o` mustn't replace, and why an output is refused |
 | listing.stet, site.stet | What a folder holds, and reading a site's files |
 | upload.stet | What the output folder may hold, and writing it |
 | site_savings.stet, allowance.stet | A site's report, and whether a total fits |

@@ -1,4 +1,5 @@
 # Reviews
+The four bugs below have been fixed since, and `-o` no longer replaces an original. The other gaps are in README.md's limits.
 
 ## 2027-01-08, of 3e9aa1d
 Two small bugs, both in the command's handling of files. None was found in the shrinking itself.

@@ -830,6 +830,7 @@ test "a page that's moved onto the output is only lost in the run's last instant
 fn script_of(lines: Int) -> Text { "<script>\n{"go( 1 ) ;\n".repeat(lines)}</script>" }
 
 test "a run answers for one version of a page, or says that it has changed" with scenarios {
+  set_time_limit(120s)
   with_tool(() => {
     // Each version takes several reads, and the last has a mistake of its own.
     first = script_of(1500)

@@ -15,14 +15,14 @@ import ./versions
 
 // Strips the comments and the spare blanks from a fan page or a site, and shows the bytes saved.
 data Options {
-  page: cli.FileOrDash?,  // the page or the site's folder to read, in place of standard input
-  out: cli.File?,         // the file to write in place of standard output, or for a site, a folder
-  quiet: Bool,            // don't show the bytes saved
+  source: cli.FileOrDash?,  // the page or the site's folder to read, in place of standard input
+  out: cli.File?,  // the file to write in place of standard output, or for a site, a folder
+  quiet: Bool,  // don't show the bytes saved
   allowance: Allowance?,  // say whether the result fits in this many bytes, as in 500K or 2M
 }
 
 Options is cli.Cli {
-  page as "PAGE", out as "-o --out OUTPUT", quiet as "-q --quiet", allowance as "--allowance SIZE"
+  source as "PAGE", out as "-o --out OUTPUT", quiet as "-q --quiet", allowance as "--allowance SIZE"
 }
 
 // Files are only changed by the one save in `shrink_page`, and by writing a site's output.
@@ -30,14 +30,14 @@ claim never uses files except [files.read, io.save_or_print, upload.write]
 
 // Describes the file that holds the page, or returns none for a pipe, a terminal or the like.
 // Standard input can be a file even if it has to be read in order.
-fn stat_page(page: io.File?) -> io.Stat? {
-  stat = if page is some(file) { file.stat() } else { try stat_stream("/dev/stdin") }
+fn stat_page(file: io.File?) -> io.Stat? {
+  stat = if file is some(opened) { opened.stat() } else { try stat_stream("/dev/stdin") }
   if stat.kind is :file { stat } else { none }
 }
 
-fn would_overwrite(original: io.Stat, target: Path?) -> Bool {
+fn would_overwrite(version: io.Stat, target: Path?) -> Bool {
   stat = if target is some(path) { io.stat(path) } else { stat_stream("/dev/stdout") }
-  stat is some(destination) and destination.is_same_file(original)
+  stat is some(destination) and destination.is_same_file(version)
 }
 
 // A stream still works if its file is in a folder that this program can't reach by name.
@@ -45,8 +45,8 @@ fn stat_stream(name: Path) -> io.Stat? {
   io.stat(name) catch io.Error { reason: :denied, .. } { none }
 }
 
-// Shrinks the page, which has to stay the version that `original` describes.
-fn shrink_input(page: io.File?, original: io.Stat?, write: fn([u8]) fails io.Error) -> Outcome {
+// Shrinks the page, which has to stay at `version`.
+fn shrink_input(file: io.File?, version: io.Stat?, write: fn([u8]) fails io.Error) -> Outcome {
   claim streaming.shrink.calls.size <= 1
   claim if succeeds {
     any streaming.shrink returned outcome { result == outcome }
@@ -54,13 +54,13 @@ fn shrink_input(page: io.File?, original: io.Stat?, write: fn([u8]) fails io.Err
 
   claim if succeeds { result.savings.size_after() == result.sent.size }
 
-  name: Str = if page is some(file) { file.name } else { "standard input" }
+  name: Str = if file is some(opened) { opened.name } else { "standard input" }
   versions.read_one(
     name,
-    original,
-    () => stat_page(page),
+    version,
+    () => stat_page(file),
     () => {
-      var input = if page is some(file) { file.reader() } else { io.stdin() }
+      var input = if file is some(opened) { opened.reader() } else { io.stdin() }
       streaming.shrink(edit input, write)
     },
   )
@@ -103,37 +103,37 @@ fn shrink_page(options: Options) -> Size {
       and any shrink_input returned outcome { shown == outcome.savings.report().trim_end() }
   }
 
-  source = options.page?.path()
+  source = options.source?.path()
   target = options.out?.path()
-  page: io.File? = if source is some(path) { io.open(path) } else { io.open_stdin() }
-  original = stat_page(page)
-  if original is some(stat) and would_overwrite(stat, target) {
+  file: io.File? = if source is some(path) { io.open(path) } else { io.open_stdin() }
+  version = stat_page(file)
+  if version is some(stat) and would_overwrite(stat, target) {
     culprit: LogLine = if target is none { "standard output" } else { "--out" }
     fail cli.invalid("shrink", "{culprit} is the page itself, whose comments would be lost")
   }
 
   var guard = Guard()
-  if target is some(path) { guard.check(path, original) }
+  if target is some(path) { guard.check(path, version) }
 
-  var saved = Savings()
+  var savings = Savings()
   io.save_or_print(target, write => {
-    saved = shrink_input(page, original, write).savings
+    savings = shrink_input(file, version, write).savings
 
     // Something else may have been moved to the output's name meanwhile.
-    if target is some(path) { guard.check(path, original) }
+    if target is some(path) { guard.check(path, version) }
   })
 
-  if not options.quiet { io.print_error(saved.report().trim_end()) }
-  saved.total().after
+  if not options.quiet { io.print_error(savings.report().trim_end()) }
+  savings.total().after
 }
 
 // Standard output may be any file in the site's folder, hidden or not, and by any of its names.
-fn would_print_into(original: Site) -> Bool {
+fn would_print_into(site: Site) -> Bool {
   stat = stat_stream("/dev/stdout") else return false
   stat.kind is :file
-    and (original.listing.files.any(entry => entry.stat.is_same_file(stat))
-      or io.is_within("/dev/stdout", original.path)
-      or (stdout_has_another_name() and original.holds_anywhere(stat)))
+    and (site.listing.files.any(entry => entry.stat.is_same_file(stat))
+      or io.is_within("/dev/stdout", site.path)
+      or (stdout_has_another_name() and site.holds_anywhere(stat)))
 }
 
 // Most files have just the name that they were opened by, which spares a search of hidden folders.
@@ -169,23 +169,23 @@ fn shrink_site(source: Path, options: Options) -> Size {
   }
 
   target = options.out?.path()
-  original = Site.open(source)
-  if would_print_into(original) {
+  site = Site.open(source)
+  if would_print_into(site) {
     fail cli.invalid("shrink", "standard output is a file in the site, which is never changed")
   }
 
   var guard = Guard()
-  if target is some(path) { upload.check(original, path, edit guard) }
+  if target is some(path) { upload.check(site, path, edit guard) }
 
   // Every page is read twice, so that a mistake in the last one is known before the first is saved.
-  saved = original.measure()
-  if target is some(path) { upload.write(original, saved, path, edit guard) }
-  if not options.quiet { io.write_stdout(saved.report()) }
-  saved.total().after
+  savings = site.measure()
+  if target is some(path) { upload.write(site, savings, path, edit guard) }
+  if not options.quiet { io.write_stdout(savings.report()) }
+  savings.total().after
 }
 
 fn site_path(options: Options) -> Path? {
-  path = try options.page?.path()
+  path = try options.source?.path()
   if io.stat(path)?.kind == :folder { path } else { none }
 }
 
@@ -226,8 +226,8 @@ fn describe(mistake: Mistake) -> Text {
 }
 
 fn report_mistakes(mistakes: Mistakes) -> u8 {
-  for page in mistakes.pages {
-    Log.line(system.unquoted_line("shrink: {page.path}: {describe(page.mistake)}"))
+  for refused in mistakes.pages {
+    Log.line(system.unquoted_line("shrink: {refused.path}: {describe(refused.mistake)}"))
   }
 
   1

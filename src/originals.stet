@@ -13,28 +13,28 @@ pub type Guard { cleared: Map<Text, io.Stat> }
 
 pub fn Guard.new() -> Guard { Guard { cleared: Map() } }
 
-// Fails if a save to `path` would replace an original, or the file that `page` describes.
-pub fn Guard.check(edit self, path: Path, page: io.Stat?) fails Refusal | io.Error {
-  @clear(path.display(), page, () => destination(path), () => io.open(path))
+// Fails if a save to `path` would replace an original, or the page that `page_version` describes.
+pub fn Guard.check(edit self, path: Path, page_version: io.Stat?) fails Refusal | io.Error {
+  @clear(path.display(), page_version, () => destination(path), () => io.open(path))
 }
 
 // The same, for a file of `folder`. That may be another name for the page if it's been cleared
 // before, since the page then has a name of its own.
-pub fn Guard.check_in(edit self, folder: io.Folder, path: Str, page: io.Stat? = none)
+pub fn Guard.check_in(edit self, folder: io.Folder, path: Str, page_version: io.Stat? = none)
     fails Refusal | io.Error {
-  @clear(folder.name_of(path), page, () => folder.stat(path), () => folder.open(path))
+  @clear(folder.name_of(path), page_version, () => folder.stat(path), () => folder.open(path))
 }
 
 // Reading a file takes time, so it looks again afterwards, until nothing has changed.
 fn Guard.clear(
   edit self,
   name: Str,
-  page: io.Stat?,
+  page_version: io.Stat?,
   look: fn() -> io.Stat? fails io.Error,
   open: fn() -> io.File fails io.Error,
 ) fails Refusal | io.Error {
   while look() is some(found) and found.kind is :file and @cleared.get(name) != found {
-    if page is some(source) and source.is_same_file(found) {
+    if page_version is some(version) and version.is_same_file(found) {
       fail Refusal { culprit: name, objection: :moved_page }
     }
 

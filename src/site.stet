@@ -20,14 +20,14 @@ pub fn Site.open(path: Path) -> Site {
   Site { path, folder, listing: found }
 }
 
-// Searches the whole folder for this file, hidden names included. A hidden folder that may not be
-// read is passed over, since it's no part of the site.
-pub fn Site.holds_anywhere(self, file: io.Stat) -> Bool {
+// Searches the whole folder for the file that `stat` describes, hidden names included. A hidden
+// folder that may not be read is passed over, since it's no part of the site.
+pub fn Site.holds_anywhere(self, stat: io.Stat) -> Bool {
   entries = @folder.walk(enter: _ => true, on_failure: (_, failure) => {
     if failure.reason is not :denied { fail failure }
   })
 
-  entries.any(entry => entry.stat.is_same_file(file))
+  entries.any(entry => entry.stat.is_same_file(stat))
 }
 
 pub fn is_page(path: Str) -> Bool { path.last_bytes(4).equals_no_case_ascii(".fan") }
@@ -50,24 +50,24 @@ pub fn Site.measure(self) -> SiteSavings fails Mistakes | io.Error {
   claim if succeeds or fails Mistakes(_) { Site.fail_if_changed returned _ }
   claim before Site.shrink_page(_, _, _) { Site.fail_if_changed never called }
 
-  var saved = SiteSavings(), refused = List<RefusedPage>()
+  var savings = SiteSavings(), refused = List<RefusedPage>()
   for entry in @listing.files {
     if is_page(entry.name) {
-      page = @shrink_page(entry, _ => {}) catch Mistake(mistake) {
+      page_savings = @shrink_page(entry, _ => {}) catch Mistake(mistake) {
         refused.push(RefusedPage { path: entry.name, mistake })
         continue
       }
 
-      saved.add_page(entry.name, page)
+      savings.add_page(entry.name, page_savings)
     } else {
       _ = @folder.open(entry.name)  // It has to be readable, to be uploaded.
-      saved.add_other(entry.name, entry.stat.size)
+      savings.add_other(entry.name, entry.stat.size)
     }
   }
 
   @fail_if_changed()
   if not refused.is_empty() { fail Mistakes { pages: refused } }
-  saved
+  savings
 }
 
 // A file may have been saved at any time since the listing, before its turn or after it.

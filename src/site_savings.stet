@@ -16,15 +16,15 @@ pub fn SiteSavings.new() -> SiteSavings {
   SiteSavings { pages: Savings(), other: Tally.unchanged(0) }
 }
 
-pub fn SiteSavings.add_page(edit self, path: Str, page: Savings) {
-  claim @files == old @files + [FileTally { path, tally: page.total() }]
+pub fn SiteSavings.add_page(edit self, path: Str, savings: Savings) {
+  claim @files == old @files + [FileTally { path, tally: savings.total() }]
 
   for section in Section.all {
-    tally = page.of(section)
+    tally = savings.of(section)
     @pages.add(section, tally.before, tally.after)
   }
 
-  @files.push(FileTally { path, tally: page.total() })
+  @files.push(FileTally { path, tally: savings.total() })
 }
 
 pub fn SiteSavings.add_other(edit self, path: Str, size: Size) {

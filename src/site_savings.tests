@@ -1,9 +1,9 @@
 import system
 
 fn page_of(section: Section, before: Size, after: Size) -> Savings {
-  var page = Savings()
-  page.add(section, before, after)
-  page
+  var savings = Savings()
+  savings.add(section, before, after)
+  savings
 }
 
 test "the largest file after shrinking comes first, and the sections are summed" {

@@ -53,12 +53,12 @@ fn check_folder(site: Site, folder: io.Folder, edit guard: Guard) fails Refusal 
 // `held` is what `folder` holds.
 fn check_contents(wanted: Listing, held: Listing, folder: io.Folder) fails Refusal {
   claim if succeeds {
-    every file in held.files { wanted.files.any(original => original.name == file.name) }
+    every file in held.files { wanted.files.any(entry => entry.name == file.name) }
   }
 
   claim if succeeds {
     every inner in held.folders {
-      wanted.folders.all(original => not original.stat.is_same_file(inner.stat))
+      wanted.folders.all(entry => not entry.stat.is_same_file(inner.stat))
     }
   }
 

@@ -35,6 +35,8 @@ fn stat_page(file: io.File?) -> io.Stat? {
   if stat.kind is :file { stat } else { none }
 }
 
+// Whether the output leads to the page as the run begins. The Guard can't stand in for this, since
+// it only looks at a file that a save replaces, and not at one behind a stream, as in `>> page`.
 fn would_overwrite(version: io.Stat, target: Path?) -> Bool {
   stat = if target is some(path) { io.stat(path) } else { stat_stream("/dev/stdout") }
   stat is some(destination) and destination.is_same_file(version)
@@ -108,8 +110,7 @@ fn shrink_page(options: Options) -> Size {
   file: io.File? = if source is some(path) { io.open(path) } else { io.open_stdin() }
   version = stat_page(file)
   if version is some(stat) and would_overwrite(stat, target) {
-    culprit: LogLine = if target is none { "standard output" } else { "--out" }
-    fail cli.invalid("shrink", "{culprit} is the page itself, whose comments would be lost")
+    fail Refusal { objection: if target is none { :stdout_is_page } else { :out_is_page } }
   }
 
   var guard = Guard()
@@ -170,9 +171,7 @@ fn shrink_site(source: Path, options: Options) -> Size {
 
   target = options.out?.path()
   site = Site.open(source)
-  if would_print_into(site) {
-    fail cli.invalid("shrink", "standard output is a file in the site, which is never changed")
-  }
+  if would_print_into(site) { fail Refusal { objection: :stdout_in_site } }
 
   var guard = Guard()
   if target is some(path) { upload.check(site, path, edit guard) }
@@ -244,7 +243,7 @@ fn main() -> u8 {
     return match failure {
       Mistake(mistake) => io.report(1, system.unquoted_line("shrink: {describe(mistake)}"))
       Mistakes(mistakes) => report_mistakes(mistakes)
-      Refusal(e) => io.report(2, "shrink: {e.culprit}: {e.objection.message}")
+      Refusal(refusal) => io.report(2, refusal.error_line())
       cli.Error(e) => cli.report(e)
       io.Error(e) => io.report(2, "shrink: {e}")
     }

@@ -111,11 +111,13 @@ test "each problem has its own message, and leaves no file behind" with scenario
   })
 }
 
-test "the original page is never overwritten" with scenarios {
+test "the page itself is never overwritten" with scenarios {
   with_tool(() => {
-    result = run_command("page -o ./page")
-    expect result.exit_code == 2 and result.stderr.contains("--out is the page itself")
-    expect read_file("page") == page
+    write_file("page", each(page, "a b"))
+    expect_refused(
+      "page -o ./page",
+      "--out is the page itself, whose comments would be lost (see --help)",
+    )
   })
 }
 
@@ -401,6 +403,26 @@ test "an output that isn't safe exits with 2, mistake or not, and is named" with
       "top/site -o nested",
       "nested/a.fan: this is a folder, but the site has a file there",
     )
+  })
+}
+
+test "an output that's unsafe in several ways is refused for the first" with scenarios {
+  with_tool(() => {
+    write_files("top/site", [("a.fan", "<!x"), ("zz.gif", "GIF")])
+    write_files("upload", [("a.fan", "my  <!-- own --> page"), ("z.gif", "GIF")])
+    expect_refused(
+      "top/site -o upload",
+      "upload/z.gif: the site has no such file, so it would be uploaded by accident",
+    )
+
+    write_file("upload/zz.gif/.keep", "")
+    expect_refused(
+      "top/site -o upload",
+      "upload/zz.gif: this is a folder, but the site has a file there",
+    )
+
+    // This folder holds all of those files too.
+    expect_refused("top/site -o .", "top/site: the site can't be inside the output folder")
   })
 }
 

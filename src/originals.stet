@@ -18,8 +18,12 @@ pub fn Guard.check(edit self, path: Path, page_version: io.Stat?) fails Refusal 
   @clear(path.display(), page_version, () => destination(path), () => io.open(path))
 }
 
-// The same, for a file of `folder`. That may be another name for the page if it's been cleared
-// before, since the page then has a name of its own.
+// The same, for a file in a site's output folder.
+//
+// The first look, before anything is written, leaves out `page_version`. So a file that was already
+// a hard link to the site's page is judged by its contents alone: replacing it costs nothing, since
+// the page keeps its own name in the site. The look at the end of a save passes `page_version`, to
+// refuse a page that has been moved here since the first one.
 pub fn Guard.check_in(edit self, folder: io.Folder, path: Str, page_version: io.Stat? = none)
     fails Refusal | io.Error {
   @clear(folder.name_of(path), page_version, () => folder.stat(path), () => folder.open(path))
@@ -34,6 +38,8 @@ fn Guard.clear(
   open: fn() -> io.File fails io.Error,
 ) fails Refusal | io.Error {
   while look() is some(found) and found.kind is :file and @cleared.get(name) != found {
+    // The page may have been moved here since the command checked where its output leads. If it has
+    // nothing to strip, it's no original, so only its identity gives it away.
     if page_version is some(version) and version.is_same_file(found) {
       fail Refusal { culprit: name, objection: :moved_page }
     }
@@ -47,11 +53,17 @@ fn Guard.clear(
   }
 }
 
-// Describes what a save to `path` would land on. A save follows most links, but not one to a
-// stream, such as /dev/stdout, so the file behind that is never replaced.
+// Describes what a save to `path` would replace. `io` has no call for that, so this relies on
+// `Disk.save_target`, an experimental operation, which says where a save would put its file.
 fn destination(path: Path) -> io.Stat? {
-  is_followed = Disk.save_target(path) is :other(_)
-  if is_followed { io.stat(path) } else { io.stat_no_follow(path) }
+  match Disk.save_target(path) {
+    // The file would go to another path, which only happens if the save follows a link to there.
+    :other(_) => io.stat(path)
+
+    // Either `path` is no link, or it's one to a stream, such as /dev/stdout. A save only adds to a
+    // stream, so this describes the link and not the file behind it.
+    :same => io.stat_no_follow(path)
+  }
 }
 
 spec fn is_original(page: [u8]) -> Bool {

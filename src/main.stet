@@ -1,17 +1,16 @@
 // shrink [PAGE | SITE] [-o OUTPUT] [-q] [--allowance SIZE]
 import cli
-import file_details
 import io
 import system
 import ./allowance { Allowance }
+import ./open_page { OpenPage }
 import ./originals { Guard }
 import ./refusal { Refusal }
 import ./savings { Savings }
 import ./shrinker { Mistake }
 import ./site { Mistakes, Site }
-import ./streaming { Outcome }
+import ./standard_streams
 import ./upload
-import ./versions
 
 // Strips the comments and the spare blanks from a fan page or a site, and shows the bytes saved.
 data Options {
@@ -28,54 +27,22 @@ Options is cli.Cli {
 // Files are only changed by the one save in `shrink_page`, and by writing a site's output.
 claim never uses files except [files.read, io.save_or_print, upload.write]
 
-// Describes the file that holds the page, or returns none for a pipe, a terminal or the like.
-// Standard input can be a file even if it has to be read in order.
-fn stat_page(file: io.File?) -> io.Stat? {
-  stat = if file is some(opened) { opened.stat() } else { try stat_stream("/dev/stdin") }
-  if stat.kind is :file { stat } else { none }
-}
-
 // Whether the output leads to the page as the run begins. The Guard can't stand in for this, since
 // it only looks at a file that a save replaces, and not at one behind a stream, as in `>> page`.
-fn would_overwrite(version: io.Stat, target: Path?) -> Bool {
-  stat = if target is some(path) { io.stat(path) } else { stat_stream("/dev/stdout") }
+fn would_overwrite(opened: OpenPage, target: Path?) -> Bool {
+  version = opened.version else return false
+  stat = if target is some(path) { io.stat(path) } else { standard_streams.stat_stdout() }
   stat is some(destination) and destination.is_same_file(version)
-}
-
-// A stream still works if its file is in a folder that this program can't reach by name.
-fn stat_stream(name: Path) -> io.Stat? {
-  io.stat(name) catch io.Error { reason: :denied, .. } { none }
-}
-
-// Shrinks the page, which has to stay at `version`.
-fn shrink_input(file: io.File?, version: io.Stat?, write: fn([u8]) fails io.Error) -> Outcome {
-  claim streaming.shrink.calls.size <= 1
-  claim if succeeds {
-    any streaming.shrink returned outcome { result == outcome }
-  }
-
-  claim if succeeds { result.savings.size_after() == result.sent.size }
-
-  name: Str = if file is some(opened) { opened.name } else { "standard input" }
-  versions.read_one(
-    name,
-    version,
-    () => stat_page(file),
-    () => {
-      var input = if file is some(opened) { opened.reader() } else { io.stdin() }
-      streaming.shrink(edit input, write)
-    },
-  )
 }
 
 // Returns the size of the shrunk page.
 fn shrink_page(options: Options) -> Size {
   claim never uses files except [files.read, io.save_or_print]
   claim io.save_or_print.calls.size <= 1
-  claim shrink_input.calls.size <= 1
+  claim OpenPage.shrink.calls.size <= 1
 
   // A file is only replaced once the whole page has been accepted.
-  claim before Disk.publish(_, _, _) { shrink_input returned _ }
+  claim before Disk.publish(_, _, _) { OpenPage.shrink returned _ }
 
   // What's at the output's name is checked before the save begins, and again just before it ends.
   claim before io.save_or_print(into, _) {
@@ -86,42 +53,40 @@ fn shrink_page(options: Options) -> Size {
 
   claim before Disk.publish(_, _, _) {
     if options.out is not none {
-      after shrink_input returned _ { Guard.check returned _ }
+      after OpenPage.shrink returned _ { Guard.check returned _ }
     }
   }
 
   // A run only succeeds if the page was accepted and its output was written.
-  claim if succeeds { shrink_input returned _ and io.save_or_print returned _ }
+  claim if succeeds { OpenPage.shrink returned _ and io.save_or_print returned _ }
   claim if succeeds and not options.quiet { io.print_error called }
 
   // The size that's held against the allowance is that of what was sent.
   claim if succeeds {
-    any shrink_input returned outcome { result == outcome.sent.size }
+    any OpenPage.shrink returned outcome { result == outcome.sent.size }
   }
 
   // The savings that are shown are this page's, and only once its output has been written.
   claim before io.print_error(shown) {
     io.save_or_print returned _
-      and any shrink_input returned outcome { shown == outcome.savings.report().trim_end() }
+      and any OpenPage.shrink returned outcome { shown == outcome.savings.report().trim_end() }
   }
 
-  source = options.source?.path()
   target = options.out?.path()
-  file: io.File? = if source is some(path) { io.open(path) } else { io.open_stdin() }
-  version = stat_page(file)
-  if version is some(stat) and would_overwrite(stat, target) {
+  opened = OpenPage.open(options.source?.path())
+  if would_overwrite(opened, target) {
     fail Refusal { objection: if target is none { :stdout_is_page } else { :out_is_page } }
   }
 
   var guard = Guard()
-  if target is some(path) { guard.check(path, version) }
+  if target is some(path) { guard.check(path, opened.version) }
 
   var savings = Savings()
   io.save_or_print(target, write => {
-    savings = shrink_input(file, version, write).savings
+    savings = opened.shrink(write).savings
 
     // Something else may have been moved to the output's name meanwhile.
-    if target is some(path) { guard.check(path, version) }
+    if target is some(path) { guard.check(path, opened.version) }
   })
 
   if not options.quiet { io.print_error(savings.report().trim_end()) }
@@ -129,19 +94,13 @@ fn shrink_page(options: Options) -> Size {
 }
 
 // Standard output may be any file in the site's folder, hidden or not, and by any of its names.
+// Most files have just one name, which spares a search of the hidden folders.
 fn would_print_into(site: Site) -> Bool {
-  stat = stat_stream("/dev/stdout") else return false
+  stat = standard_streams.stat_stdout() else return false
   stat.kind is :file
     and (site.listing.files.any(entry => entry.stat.is_same_file(stat))
-      or io.is_within("/dev/stdout", site.path)
-      or (stdout_has_another_name() and site.holds_anywhere(stat)))
-}
-
-// Most files have just the name that they were opened by, which spares a search of hidden folders.
-// If that name has been removed, Linux says so at the end of the path.
-fn stdout_has_another_name() -> Bool {
-  links = file_details.metadata("/dev/stdout", true)?.links else return false
-  links > 1 or (links == 1 and io.real_path("/dev/stdout").ends_with(" (deleted)"))
+      or standard_streams.is_stdout_within(site.path)
+      or (standard_streams.stdout_has_another_name() and site.holds_anywhere(stat)))
 }
 
 // Returns the size of the shrunk site.

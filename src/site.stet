@@ -1,7 +1,7 @@
 // A folder of pages and other files, which is only ever read.
 import io
 import ./listing { Listing }
-import ./savings { Savings }
+import ./open_page { OpenPage }
 import ./shrinker { Mistake }
 import ./site_savings { SiteSavings }
 import ./streaming
@@ -48,17 +48,17 @@ pub fn Site.measure(self) -> SiteSavings fails Mistakes | io.Error {
 
   // Neither counts nor mistakes are given unless every file is still as it was listed.
   claim if succeeds or fails Mistakes(_) { Site.fail_if_changed returned _ }
-  claim before Site.shrink_page(_, _, _) { Site.fail_if_changed never called }
+  claim before OpenPage.shrink(_, _) { Site.fail_if_changed never called }
 
   var savings = SiteSavings(), refused = List<RefusedPage>()
   for entry in @listing.files {
     if is_page(entry.name) {
-      page_savings = @shrink_page(entry, _ => {}) catch Mistake(mistake) {
+      outcome = @open_page(entry).shrink(_ => {}) catch Mistake(mistake) {
         refused.push(RefusedPage { path: entry.name, mistake })
         continue
       }
 
-      savings.add_page(entry.name, page_savings)
+      savings.add_page(entry.name, outcome.savings)
     } else {
       _ = @folder.open(entry.name)  // It has to be readable, to be uploaded.
       savings.add_other(entry.name, entry.stat.size)
@@ -87,17 +87,16 @@ fn Site.fail_if_changed(self) {
 pub fn Site.send(self, entry: io.Entry, write: fn([u8]) fails io.Error) fails io.Error {
   if is_page(entry.name) {
     // It had no mistake when it was measured.
-    _ = @shrink_page(entry, write) catch Mistake(_) { fail @folder.error(entry.name, :changed) }
+    _ = @open_page(entry).shrink(write) catch Mistake(_) {
+      fail @folder.error(entry.name, :changed)
+    }
   } else {
     file = @folder.open(entry.name)
     versions.read_file(file, entry.stat, () => file.read_with(write))
   }
 }
 
-fn Site.shrink_page(self, entry: io.Entry, write: fn([u8]) fails io.Error) -> Savings {
-  file = @folder.open(entry.name)
-  versions.read_file(file, entry.stat, () => {
-    var input = file.reader()
-    streaming.shrink(edit input, write).savings
-  })
+// The page has to stay at the version that was listed.
+fn Site.open_page(self, entry: io.Entry) -> OpenPage {
+  OpenPage { file: @folder.open(entry.name), version: entry.stat }
 }

@@ -3,11 +3,11 @@
 // A run is refused for the first of these that it finds, and looks for them in this order. All of
 // them outrank a mistake in the input.
 pub table Objection | message: LogLine {
-  // For a single page (`shrink_page`).
+  // For a single page (page_command.stet).
   out_is_page       | "--out is the page itself, whose comments would be lost"
   stdout_is_page    | "standard output is the page itself, whose comments would be lost"
 
-  // For a site (`shrink_site`, and then `upload.check`).
+  // For a site (site_command.stet, and then `upload.check`).
   stdout_in_site    | "standard output is a file in the site, which is never changed"
   in_site           | "the output can't be the site's folder, or inside it"
   holds_site        | "the site can't be inside the output folder"

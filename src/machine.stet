@@ -45,8 +45,15 @@ pub fn Machine.new() -> Machine {
 
 pub fn Machine.section(self) -> Section { lexer.section(@state) }
 
+// The most that can be pending: one byte for a gap, and a `/*` that may turn out to open a credit.
+pub const max_pending = 1 + Held.opener.size()
+
 // How many of the bytes that were read may still have to be written.
-pub fn Machine.pending(self) -> Int { Int(@gap != @written_gap) + @held.size() }
+pub fn Machine.pending(self) -> Int {
+  claim result <= max_pending
+
+  Int(@gap != @written_gap) + @held.size()
+}
 
 // Whether the output has grown by just what's kept of the bytes that the page has grown by.
 pub spec fn has_kept(old_page: [u8], page: [u8], old_out: [u8], out: [u8]) -> Bool {
@@ -99,6 +106,9 @@ pub fn Machine.run(edit self, input: [u8], edit out: Output) -> Size fails Stopp
     proof reading.one_more_byte(@page, byte)
     proof reading.mistakes_stay(@page + [byte], input[at + 1..])
     @step(byte, edit out) catch problem { fail Stopped { problem, at } }
+
+    // Only a `>` can change the section, as `lexer.section_law` says. Testing for that first spares
+    // every other byte a lookup in the lexer's tables.
     if byte == '>' and @section() != section { return at + 1 }
   }
 

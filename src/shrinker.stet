@@ -8,8 +8,8 @@ import ./reading {
 import ./savings { Savings }
 import ./tokens { Problem, Section }
 
-// A piece's output can begin with a gap and a credit's `/*` from earlier pieces.
-pub const max_piece_size = output.capacity - 3
+// A piece's output can begin with the bytes that earlier pieces left pending.
+pub const max_piece_size = output.capacity - machine.max_pending
 
 // `line` is none if the problem only shows at the end of the page.
 pub data Mistake { problem: Problem, line: Int? }
@@ -63,7 +63,7 @@ pub fn Shrinker.feed(edit self, piece: [u8], edit out: Output) fails Mistake {
     invariant @machine.page == old @machine.page + piece[..at]
 
     // So the buffer always has room for the rest of the piece.
-    invariant out.size + @machine.pending() <= at + 3
+    invariant out.size + @machine.pending() <= at + machine.max_pending
 
     invariant @savings.is_true_of(@machine.page, kept_so_far(@machine.page))
 

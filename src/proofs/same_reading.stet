@@ -49,6 +49,29 @@ spec fn Reader.leads_to(self, first: u8, move: Move) -> Bool {
   not before.is_gap and before.blank is some(blank) and lexer.move(blank, first) == move
 }
 
+// Whether `first` can be written next, as the first byte of a token or the `/` of a credit.
+spec fn Reader.can_begin(self, first: u8, move: Move) -> Bool {
+  @leads_to(first, move) and move.role is :start | :hold and not lexer.phase(@state).is_credit
+}
+
+// Whether it's also known at once to start a token, with no need to hold it.
+spec fn Reader.starts_token(self, first: u8, move: Move) -> Bool {
+  @can_begin(first, move) and move.role is :start
+}
+
+// Whether this byte is the `!` that makes a credit of the `/*` that's held.
+spec fn Reader.starts_credit(self, byte: u8) -> Bool {
+  @held is :opener and lexer.move(@state, byte).role is :credit
+}
+
+// Whether keeping or dropping the gap, as `is_kept` says, keeps `first` apart from the last token.
+// Only a gap that's there can be kept, and one can't be dropped if its neighbors would join.
+spec fn Reader.stays_apart(self, first: u8, is_kept: Bool) -> Bool {
+  if @gap is :empty { not is_kept } else { is_kept or not @would_join(first) }
+}
+
+spec fn Reader.accepts(self, byte: u8) -> Bool { not @after(byte).is_refused }
+
 proof fn reads_on(page: [u8], more: [u8]) {
   claim reader_after(page + more) == reader_after(page).over(more)
 }
@@ -61,9 +84,8 @@ spec fn Reader.as_written(self, is_kept: Bool) -> Reader {
 // A gap is kept if its neighbors would join, so the echo sees the token or the credit begin in the
 // same state.
 proof fn echoes_first_bytes(reader: Reader, echo: Reader, first: u8, is_kept: Bool, move: Move) {
-  require are_in_step(reader, echo), reader.leads_to(first, move), move.role is :start | :hold
-  require not lexer.phase(reader.state).is_credit
-  require if reader.gap is :empty { not is_kept } else { is_kept or not reader.would_join(first) }
+  require are_in_step(reader, echo), reader.can_begin(first, move)
+  require reader.stays_apart(first, is_kept)
   claim echo.over(reader.gap_bytes(is_kept) + [first])
     == reader.as_written(is_kept).moved(move, first)
 
@@ -71,8 +93,7 @@ proof fn echoes_first_bytes(reader: Reader, echo: Reader, first: u8, is_kept: Bo
 }
 
 proof fn echoes_a_start(reader: Reader, echo: Reader, first: u8, move: Move) {
-  require are_in_step(reader, echo), reader.leads_to(first, move), move.role is :start
-  require not lexer.phase(reader.state).is_credit
+  require are_in_step(reader, echo), reader.starts_token(first, move)
   claim echo.over(reader.first_bytes(first, move.next)) == reader.moved(move, first)
 
   is_kept = reader.keeps_gap(first, move.next)
@@ -84,8 +105,7 @@ proof fn echoes_a_start(reader: Reader, echo: Reader, first: u8, move: Move) {
 
 // The echo takes a credit's `/*` for an opener too, and finds that its gap is already as it's kept.
 proof fn echoes_an_opener(reader: Reader, echo: Reader, byte: u8) {
-  require are_in_step(reader, echo), reader.held is :opener
-  require lexer.move(reader.state, byte).role is :credit
+  require are_in_step(reader, echo), reader.starts_credit(byte)
   claim has_caught_up(reader.after(byte), echo.over(reader.kept(byte)))
 
   lexer.laws(reader.state, byte)
@@ -98,14 +118,14 @@ proof fn echoes_an_opener(reader: Reader, echo: Reader, byte: u8) {
 }
 
 proof fn stays_consistent(reader: Reader, byte: u8) {
-  require reader.is_consistent(), not reader.after(byte).is_refused
+  require reader.is_consistent(), reader.accepts(byte)
   claim reader.after(byte).is_consistent()
 
   lexer.laws(reader.state, byte)
 }
 
 proof fn steps_with_no_byte_held(reader: Reader, echo: Reader, byte: u8) {
-  require are_in_step(reader, echo), not reader.after(byte).is_refused, reader.held is not :byte(_)
+  require are_in_step(reader, echo), reader.accepts(byte), reader.held is not :byte(_)
   claim has_caught_up(reader.after(byte), echo.over(reader.kept(byte)))
 
   move = lexer.move(reader.state, byte)
@@ -115,7 +135,7 @@ proof fn steps_with_no_byte_held(reader: Reader, echo: Reader, byte: u8) {
 }
 
 proof fn steps_with_a_byte_held(reader: Reader, echo: Reader, first: u8, byte: u8) {
-  require are_in_step(reader, echo), not reader.after(byte).is_refused, reader.held == :byte(first)
+  require are_in_step(reader, echo), reader.accepts(byte), reader.held == :byte(first)
   claim has_caught_up(reader.after(byte), echo.over(reader.kept(byte)))
 
   move = lexer.move(reader.state, byte)

@@ -11,7 +11,7 @@ spec fn Reader.is_within_section(self) -> Bool {
 }
 
 proof fn steps_within_section(reader: Reader, byte: u8) {
-  require reader.is_within_section(), not reader.after(byte).is_refused
+  require reader.is_within_section(), reader.accepts(byte)
 
   spec next = reader.after(byte)
   spec kept = reader.kept(byte)

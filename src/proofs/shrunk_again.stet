@@ -1,5 +1,6 @@
 // The echo in same_reading.stet is a second shrinking of the page. It keeps all that it's given,
-// though it may still be holding the last `/` or `<`.
+// though it may still be holding the last `/` or `<`. The lemmas there show where each kind of step
+// leaves the echo, and those here show what it writes on the way.
 part of reading
 
 // What the reader writes as it reads these bytes.
@@ -33,9 +34,8 @@ proof fn keeps_one_more(echo: Reader, bytes: [u8], byte: u8) {
 }
 
 proof fn keeps_first_bytes(reader: Reader, echo: Reader, first: u8, is_kept: Bool, move: Move) {
-  require are_in_step(reader, echo), reader.leads_to(first, move), move.role is :start | :hold
-  require not lexer.phase(reader.state).is_credit
-  require if reader.gap is :empty { not is_kept } else { is_kept or not reader.would_join(first) }
+  require are_in_step(reader, echo), reader.can_begin(first, move)
+  require reader.stays_apart(first, is_kept)
   claim echo.kept_over(reader.gap_bytes(is_kept) + [first])
     == echo.owed()
       + if move.role is :start {
@@ -49,8 +49,7 @@ proof fn keeps_first_bytes(reader: Reader, echo: Reader, first: u8, is_kept: Boo
 }
 
 proof fn keeps_a_start(reader: Reader, echo: Reader, first: u8, move: Move) {
-  require are_in_step(reader, echo), reader.leads_to(first, move), move.role is :start
-  require not lexer.phase(reader.state).is_credit
+  require are_in_step(reader, echo), reader.starts_token(first, move)
   claim echo.keeps_all_of(reader.first_bytes(first, move.next))
 
   echoes_a_start(reader, echo, first, move)
@@ -63,8 +62,7 @@ proof fn keeps_a_start(reader: Reader, echo: Reader, first: u8, move: Move) {
 }
 
 proof fn keeps_an_opener(reader: Reader, echo: Reader, byte: u8) {
-  require are_in_step(reader, echo), reader.held is :opener
-  require lexer.move(reader.state, byte).role is :credit
+  require are_in_step(reader, echo), reader.starts_credit(byte)
   claim echo.keeps_all_of(reader.kept(byte))
 
   lexer.laws(reader.state, byte)
@@ -82,7 +80,7 @@ proof fn keeps_an_opener(reader: Reader, echo: Reader, byte: u8) {
 }
 
 proof fn keeps_with_no_byte_held(reader: Reader, echo: Reader, byte: u8) {
-  require are_in_step(reader, echo), not reader.after(byte).is_refused, reader.held is not :byte(_)
+  require are_in_step(reader, echo), reader.accepts(byte), reader.held is not :byte(_)
   claim echo.keeps_all_of(reader.kept(byte))
 
   move = lexer.move(reader.state, byte)
@@ -92,7 +90,7 @@ proof fn keeps_with_no_byte_held(reader: Reader, echo: Reader, byte: u8) {
 }
 
 proof fn keeps_with_a_byte_held(reader: Reader, echo: Reader, first: u8, byte: u8) {
-  require are_in_step(reader, echo), not reader.after(byte).is_refused, reader.held == :byte(first)
+  require are_in_step(reader, echo), reader.accepts(byte), reader.held == :byte(first)
   claim echo.keeps_all_of(reader.kept(byte))
 
   move = lexer.move(reader.state, byte)

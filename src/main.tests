@@ -77,7 +77,8 @@ test "a page with a mistake is refused, and the old output stays" with scenarios
   })
 }
 
-fn expect_refusal(input: Str, message: Str) {
+// Expects exit code 1 for this page, with no output.
+fn expect_mistake(input: Str, message: Str) {
   expect run_command("-o new", input)
     == CommandResult { exit_code: 1, stderr: "shrink: {message}\n" }
   expect read_file("new") is none
@@ -85,26 +86,26 @@ fn expect_refusal(input: Str, message: Str) {
 
 test "each problem has its own message, and leaves no file behind" with scenarios {
   with_tool(() => {
-    expect_refusal("<!doctype>", "line 1: a comment has to start with <!--")
-    expect_refusal("\n</3", "line 2: </ has to be followed by a tag's name")
-    expect_refusal("<style></b>", "line 1: </ has to start this section's own closing tag")
-    expect_refusal("<b\n<i>", "line 2: a tag is missing its >")
-    expect_refusal("<a b='\n'>", "line 1: a string is missing its closing quote")
-    expect_refusal("<script>/*", "at the end of the page: a comment is never closed")
-    expect_refusal(
+    expect_mistake("<!doctype>", "line 1: a comment has to start with <!--")
+    expect_mistake("\n</3", "line 2: </ has to be followed by a tag's name")
+    expect_mistake("<style></b>", "line 1: </ has to start this section's own closing tag")
+    expect_mistake("<b\n<i>", "line 2: a tag is missing its >")
+    expect_mistake("<a b='\n'>", "line 1: a string is missing its closing quote")
+    expect_mistake("<script>/*", "at the end of the page: a comment is never closed")
+    expect_mistake(
       "<pre>",
       "at the end of the page: a style, script or pre section is missing its closing tag",
     )
-    expect_refusal(
+    expect_mistake(
       "<style>(\n</style>",
       "line 2: a bracket or an at-rule is still open at the end of its section",
     )
-    expect_refusal("<script>(]", "line 1: a closing bracket doesn't match what's open")
-    expect_refusal(
+    expect_mistake("<script>(]", "line 1: a closing bracket doesn't match what's open")
+    expect_mistake(
       `<style>a{b{`,
       "line 1: a style rule can't start inside declarations or brackets",
     )
-    expect_refusal(
+    expect_mistake(
       "<script>" + "(\n".repeat(257),
       "line 257: brackets are nested more than 256 deep",
     )
@@ -114,7 +115,7 @@ test "each problem has its own message, and leaves no file behind" with scenario
 test "the page itself is never overwritten" with scenarios {
   with_tool(() => {
     write_file("page", each(page, "a b"))
-    expect_refused(
+    expect_output_refused(
       "page -o ./page",
       "--out is the page itself, whose comments would be lost (see --help)",
     )
@@ -127,23 +128,13 @@ test "a page that's saved during a run is shrunk as one version, or not at all" 
     first = "a  ".repeat(5000)
     second = "b  ".repeat(each(2000, 5000, 8000))
     write_file("page", first)
-    operation = each(1..=50)
-    (result, save) = sim.pause_at_file_operation(
-      operation,
-      1m,
-      () => run_command("page -q -o out"),
-      _ => {
-        _ = tasks.sleep(1s)
-        write_file("page", second)
-      },
-    )
-
-    if operation == 50 { expect save is none }  // So no operation was left out.
+    MeddledRun { result, is_meddled } =
+      run_meddling_anywhere("page -q -o out", () => write_file("page", second))
     out = read_file("out") else panic("the output is never removed")
     if result.exit_code == 0 {
       expect [first, second].any(version => out.words().list() == version.words().list())
     } else {
-      expect save is not none and result.exit_code == 2 and out == "old"
+      expect is_meddled and result.exit_code == 2 and out == "old"
     }
   })
 }
@@ -283,10 +274,14 @@ test "a file that can't be read stops a site with 2" with scenarios {
   with_tool(() => {
     write_moth_site()
     path = each("site/index.fan", "site/pics/moth.gif", "site/pics")
-    main_host().run_function(() => file_details.chmod(system.any_path(path), 0))
+    set_mode(path, 0)
     expect run_command("site --allowance 1M")
       == CommandResult { exit_code: 2, stderr: "shrink: \"{path}\": access is denied\n" }
   })
+}
+
+fn set_mode(path: Str, mode: u16) {
+  main_host().run_function(() => file_details.chmod(system.any_path(path), mode))
 }
 
 // Every file below a folder, hidden ones included, with its contents.
@@ -302,7 +297,7 @@ fn snapshot() -> List<(Text, io.Stat)> {
   main_host().run_function(() => io.walk(".", _ => true).map(entry => (entry.name, entry.stat)))
 }
 
-fn expect_no_change(arguments: Str) -> CommandResult {
+fn run_expecting_no_change(arguments: Str) -> CommandResult {
   before = snapshot()
   _ = tasks.sleep(1s)
   result = run_command(arguments)
@@ -344,7 +339,8 @@ test "a site's pages are shrunk and its other files copied, to the same paths" w
     expect run_command("site -o upload --allowance 2K")
       == CommandResult { stdout: "{moth_report}fits: 1,090 of 2,000 bytes, 910 to spare\n" }
     expect files_in("upload") == shrunk_moth_site()
-    expect expect_no_change("upload --allowance 1090") == CommandResult { stdout: shrunk_report }
+    expect run_expecting_no_change("upload --allowance 1090")
+      == CommandResult { stdout: shrunk_report }
   })
 }
 
@@ -374,14 +370,15 @@ test "one page with a mistake creates and changes nothing" with scenarios {
     write_files("site", [("a.fan", "new   words"), ("tour/may.fan", "a\n<script>\nf(\n</script>")])
     if each(true, false) { write_file("site/b.fan", "<!x") }
     write_file("upload/a.fan", "old")
-    result = expect_no_change("site -o {each("upload", "new")}")
+    result = run_expecting_no_change("site -o {each("upload", "new")}")
     expect result.exit_code == 1 and result.stdout == ""
     expect result.stderr.contains("shrink: tour/may.fan: line 4: ")
   })
 }
 
-fn expect_refused(arguments: Str, message: Str) {
-  expect expect_no_change(arguments)
+// Expects exit code 2, with no file changed.
+fn expect_output_refused(arguments: Str, message: Str) {
+  expect run_expecting_no_change(arguments)
     == CommandResult { exit_code: 2, stderr: "shrink: {message}\n" }
 }
 
@@ -390,16 +387,16 @@ test "an output that isn't safe exits with 2, mistake or not, and is named" with
     write_file("top/site/a.fan", each("a  b", "<!x"))
     write_files("upload", [("a.fan", "a"), ("pics/stale.gif", "GIF")])
     write_file("nested/a.fan/.keep", "")
-    expect_refused(
+    expect_output_refused(
       "top/site -o upload",
       "upload/pics/stale.gif: the site has no such file, so it would be uploaded by accident",
     )
-    expect_refused(
+    expect_output_refused(
       "top/site -o top/site/upload",
       "top/site/upload: the output can't be the site's folder, or inside it",
     )
-    expect_refused("top/site -o top", "top/site: the site can't be inside the output folder")
-    expect_refused(
+    expect_output_refused("top/site -o top", "top/site: the site can't be inside the output folder")
+    expect_output_refused(
       "top/site -o nested",
       "nested/a.fan: this is a folder, but the site has a file there",
     )
@@ -410,37 +407,50 @@ test "an output that's unsafe in several ways is refused for the first" with sce
   with_tool(() => {
     write_files("top/site", [("a.fan", "<!x"), ("zz.gif", "GIF")])
     write_files("upload", [("a.fan", "my  <!-- own --> page"), ("z.gif", "GIF")])
-    expect_refused(
+    expect_output_refused(
       "top/site -o upload",
       "upload/z.gif: the site has no such file, so it would be uploaded by accident",
     )
 
     write_file("upload/zz.gif/.keep", "")
-    expect_refused(
+    expect_output_refused(
       "top/site -o upload",
       "upload/zz.gif: this is a folder, but the site has a file there",
     )
 
     // This folder holds all of those files too.
-    expect_refused("top/site -o .", "top/site: the site can't be inside the output folder")
+    expect_output_refused("top/site -o .", "top/site: the site can't be inside the output folder")
   })
 }
 
-// Runs a command, and calls `meddle` just before one of its file operations, trying each in turn.
-fn run_with_meddling(arguments: Str, meddle: concurrent fn()) -> CommandResult {
-  operation = each(1..=150)
-  (result, meddled) = sim.pause_at_file_operation(
-    operation,
-    1m,
-    () => run_command(arguments),
-    _ => {
-      _ = tasks.sleep(1s)
-      meddle()
-    },
-  )
+// `is_meddled` is false if the run ended before the chosen file operation.
+data MeddledRun { result: CommandResult, is_meddled: Bool }
 
-  if operation == 150 { expect meddled is none }  // So no operation was left out.
-  result
+// Runs a command, and calls `meddle` just before its file operation of this number, from 1.
+fn run_meddling_at(operation: Int, arguments: Str, meddle: concurrent fn()) -> MeddledRun {
+  (result, meddled) =
+    sim.pause_at_file_operation(operation, 1m, () => run_command(arguments), _ => meddle())
+  MeddledRun { result, is_meddled: meddled is not none }
+}
+
+// The same, at every operation: the test runs again for each. The clock moves on first, so a file
+// that `meddle` saves gets a new time.
+fn run_meddling_anywhere(arguments: Str, meddle: concurrent fn()) -> MeddledRun {
+  past_the_end = 150
+  operation = each(1..=past_the_end)
+  run = run_meddling_at(operation, arguments, () => {
+    _ = tasks.sleep(1s)
+    meddle()
+  })
+
+  if operation == past_the_end { expect not run.is_meddled }  // So no operation was left out.
+  run
+}
+
+fn count_file_operations(arguments: Str) -> Int {
+  before = sim.file_operations()
+  _ = run_command(arguments)
+  sim.file_operations() - before
 }
 
 fn size_of(files: Map<Text, Text>) -> Int { files.values().sum(contents => contents.size) }
@@ -454,8 +464,10 @@ test "a site's file that's saved during a run is written as one version, or not 
     second = "b ".repeat(each(3000, 7000, 9000)) + "b"
     write_file("site/{name}", first)
     write_file("upload/{name}", "old")
-    result =
-      run_with_meddling("site -o upload -q --allowance 0", () => write_file("site/{name}", second))
+    result = run_meddling_anywhere("site -o upload -q --allowance 0", () => {
+      write_file("site/{name}", second)
+    }).result
+
     out = read_file("upload/{name}") else panic("the output is never removed")
     if result.exit_code == 3 {
       expect out == first or out == second
@@ -471,7 +483,8 @@ test "a mistake that's saved during a run never reaches the output" with scenari
   with_tool(() => {
     write_files("site", [("a.fan", "a  a"), ("b.fan", "b  b")])
     write_files("upload", [("a.fan", "old"), ("b.fan", "old")])
-    result = run_with_meddling("site -o upload -q", () => write_file("site/b.fan", "b<!x"))
+    result =
+      run_meddling_anywhere("site -o upload -q", () => write_file("site/b.fan", "b<!x")).result
     out = (read_file("upload/a.fan"), read_file("upload/b.fan"))
     match result.exit_code {
       0 => expect out == (some("a a"), some("b b"))
@@ -484,7 +497,7 @@ test "a mistake that's saved during a run never reaches the output" with scenari
 test "an output that's swapped for a link to the site mid-run doesn't lead into it" with scenarios {
   with_tool(() => {
     write_file("site/a.fan", "a  <!-- mine --> b")
-    _ = run_with_meddling("site -o upload -q", () => main_host().run_function(() => {
+    _ = run_meddling_anywhere("site -o upload -q", () => main_host().run_function(() => {
       if not io.exists("upload") { file_details.make_symlink("site", "upload") }
     }))
 
@@ -496,10 +509,10 @@ test "a run isn't told that it fits if another one has added to its output" with
   with_tool(() => {
     write_files("site", [("a.fan", "a  a"), ("b.fan", "b  b")])
     write_files("larger", [("a.fan", each("a  a", "a longer page")), ("b.fan", "b"), ("c", "more")])
-    result = run_with_meddling("site -o upload -q --allowance 6", () => {
+    result = run_meddling_anywhere("site -o upload -q --allowance 6", () => {
       has_saved_all = read_file("upload/b.fan") is not none
       if not has_saved_all { _ = run_command("larger -o upload") }
-    })
+    }).result
 
     if result.exit_code == 0 {
       expect size_of(files_in("upload")) == 6
@@ -513,7 +526,7 @@ test "whatever fails, each file of a site's output is the old one or the new one
   with_tool(() => {
     write_files("site", [("a.fan", "a  b"), ("pics/b.gif", "GIF  89")])
     write_file("upload/a.fan", "old")
-    original = files_in("site")
+    site_files = files_in("site")
     simulate(() => {
       result = run_command("site -o upload --allowance 10")
       out = (read_file("upload/a.fan"), read_file("upload/pics/b.gif"))
@@ -523,7 +536,7 @@ test "whatever fails, each file of a site's output is the old one or the new one
       }
     })
 
-    expect files_in("site") == original
+    expect files_in("site") == site_files
     expect run_command("site -o upload -q --allowance 10") == CommandResult {}
     expect files_in("upload") == Map.of_pairs([("a.fan", "a b"), ("pics/b.gif", "GIF  89")])
   })
@@ -562,6 +575,10 @@ table Contents | text: Str                    | is_original: Bool {
   credited     | "<style>/*! a  b */</style>" | false
 }
 
+fn path_of(place: Place, name: Name) -> Text { place.path + name.text }
+
+fn is_hidden(place: Place, name: Name) -> Bool { place is :hidden or name is :draft }
+
 data Draft { place: Place, name: Name, contents: Contents }
 
 test "a site comes out as its files do, one by one" (drafts: List<Draft>, limit: u8)
@@ -570,9 +587,9 @@ test "a site comes out as its files do, one by one" (drafts: List<Draft>, limit:
     write_file("site/.keep", "")
     var visible = Map<Text, Draft>()
     for draft in drafts {
-      path = draft.place.path + draft.name.text
+      path = path_of(draft.place, draft.name)
       write_file("site/{path}", draft.contents.text)
-      if draft.place != :hidden and draft.name != :draft { visible[path] = draft }
+      if not is_hidden(draft.place, draft.name) { visible[path] = draft }
     }
 
     var expected = Map<Text, Text>(), messages = ""
@@ -587,7 +604,7 @@ test "a site comes out as its files do, one by one" (drafts: List<Draft>, limit:
 
     command = "site -o upload --allowance {limit}"
     if messages != "" {
-      expect expect_no_change(command) == CommandResult { exit_code: 1, stderr: messages }
+      expect run_expecting_no_change(command) == CommandResult { exit_code: 1, stderr: messages }
       return
     }
 
@@ -680,7 +697,7 @@ test "a credit that's never closed is a mistake" with scenarios {
 
 fn expect_original_kept(arguments: Str, path: Str) {
   advice = "so delete it first if you do want it replaced"
-  expect_refused(arguments, "{path}: this looks like an original page, {advice}")
+  expect_output_refused(arguments, "{path}: this looks like an original page, {advice}")
 }
 
 test "swapping the two folders doesn't cost the originals" with scenarios {
@@ -762,10 +779,10 @@ test "a run is refused just when it would replace an original" (
     pairs = [first] + more
     var pages = Set<Text>()
     for pair in pairs {
-      path = pair.place.path + pair.name.text
+      path = path_of(pair.place, pair.name)
       write_file("left/{path}", pair.left.text)
       write_file("right/{path}", pair.right.text)
-      if pair.place != :hidden and pair.name != :draft and pair.name.is_page { pages.add(path) }
+      if not is_hidden(pair.place, pair.name) and pair.name.is_page { pages.add(path) }
     }
 
     for run in runs {
@@ -773,7 +790,7 @@ test "a run is refused just when it would replace an original" (
       var command = "{from} -o {to}", replaced = pages.keys().sorted().map(path => "{to}/{path}")
       if run.file is some(number) {
         pair = pairs[Int(number) % pairs.size]
-        path = pair.place.path + pair.name.text
+        path = path_of(pair.place, pair.name)
         command = "{from}/{path} -o {to}/{path}"
         replaced = ["{to}/{path}"]
       }
@@ -795,27 +812,28 @@ fn move_file(from: Str, to: Str) {
 
 test "a page that's renamed to the output's name while it's read stays whole" with scenarios {
   with_tool(() => {
-    // The pause comes among its many reads.
     long = "<!--" + "y\n".repeat(1_000_000) + "-->"
     write_file("page.fan", long)
-    (result, _) = sim.pause_at_file_operation(
-      25,
-      1m,
-      () => run_command("page.fan -o out.fan -q"),
-      _ => move_file("page.fan", "out.fan"),
-    )
 
-    expect result.exit_code == 2 and result.stderr.contains("out.fan")
+    // Most of a run's file operations are reads of so long a page, so the middle one is too.
+    middle = count_file_operations("page.fan -o trial.fan -q") / 2
+    run = run_meddling_at(middle, "page.fan -o out.fan -q", () => move_file("page.fan", "out.fan"))
+    expect run.result == CommandResult {
+      exit_code: 2,
+      stderr: "shrink: out.fan: the page itself has been moved here, so it isn't replaced\n",
+    }
+
     expect read_file("out.fan") == long
   })
 }
 
-// What's moved is either an original, or the page that the run reads, with nothing to strip.
-table Move     | from: Str    | to: Str        | text: Str {
-  page         | "site/a.fan" | "upload/a.fan" | "a  "
-  tight_page   | "site/a.fan" | "upload/a.fan" | "a\ta"
-  other        | "mine"       | "upload/a.fan" | "b  "
-  other_broken | "mine"       | "upload/a.fan" | "<!x"
+// What's moved onto the output is either an original, or the page that the run reads, with nothing
+// to strip.
+table Move     | from: Str    | text: Str {
+  page         | "site/a.fan" | "a  "
+  tight_page   | "site/a.fan" | "a\ta"
+  other        | "mine"       | "b  "
+  other_broken | "mine"       | "<!x"
 }
 
 // Returns how many of a run's file operations are too late a time for this move to be noticed.
@@ -828,15 +846,13 @@ fn unguarded_operations(source: Str, target: Str, move: Move, has_old_output: Bo
     mine = move.text.repeat(10_000)
     write_files(top, [("site/a.fan", "c  ".repeat(10_000)), ("site/b.fan", "b"), (move.from, mine)])
     write_file("{top}/upload/{if has_old_output { "a.fan" } else { ".keep" }}", "old")
-    (_, moved) = sim.pause_at_file_operation(
-      operation,
-      1m,
-      () => run_command("{top}/{source} -o {top}/{target} -q"),
-      _ => move_file("{top}/{move.from}", "{top}/{move.to}"),
-    )
+    output = "{top}/upload/a.fan"
+    run = run_meddling_at(operation, "{top}/{source} -o {top}/{target} -q", () => {
+      move_file("{top}/{move.from}", output)
+    })
 
-    if moved is none { return unguarded }
-    if read_file("{top}/{move.to}") != mine { unguarded += 1 }
+    if not run.is_meddled { return unguarded }
+    if read_file(output) != mine { unguarded += 1 }
   }
 }
 
@@ -863,7 +879,7 @@ test "a run answers for one version of a page, or says that it has changed" with
       run_command(command)
     })
 
-    result = run_with_meddling(command, () => write_file("site/a.fan", second))
+    result = run_meddling_anywhere(command, () => write_file("site/a.fan", second)).result
     if not answers.has(result) {
       expect result.exit_code == 2
       expect result.stderr == "shrink: \"site/a.fan\": it has changed since it was read\n"
@@ -896,14 +912,9 @@ test "a site that's only measured is reported as it is when the run ends" with s
     loop {
       operation += 1
       write_files("site", files)
-      (result, edited) = sim.pause_at_file_operation(
-        operation,
-        1m,
-        () => run_command("site --allowance 100K"),
-        _ => edit_file("site/{name}", how),
-      )
-
-      if edited is none { break }
+      MeddledRun { result, is_meddled } =
+        run_meddling_at(operation, "site --allowance 100K", () => edit_file("site/{name}", how))
+      if not is_meddled { break }
       if result.exit_code == 2 {
         expect result.stdout == "" and result.stderr.contains("site/{name}")
         expect how is :removed or result.stderr.contains("has changed")
@@ -923,8 +934,8 @@ test "an output that can't be read may be an original, so it's only replaced if 
     command = each("site/a.fan -o upload/a.fan -q", "site -o upload -q")
     write_file("site/a.fan", "a  b")
     write_file("upload/a.fan", "my  page")
-    main_host().run_function(() => file_details.chmod("upload/a.fan", 0o200))
-    expect_refused(command, "\"upload/a.fan\": access is denied")
+    set_mode("upload/a.fan", 0o200)
+    expect_output_refused(command, "\"upload/a.fan\": access is denied")
 
     main_host().run_function(() => io.open_to_write("upload/a.fan").resize(0))
     expect run_command(command) == CommandResult {}

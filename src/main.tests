@@ -6,11 +6,14 @@ import server/scenarios {
   CommandResult, check_all_or_nothing, check_concurrent, main_host, read_file, run_command,
   write_file,
 }
+import ./end_to_end/helpers {
+  expect_output_refused, files_in, run_expecting_no_change, set_mode, size_of, write_files,
+}
 
 const page = "<p> hi  </p>\n<style> a \{ b : c \} </style><script> x = 1 // one\n</script>\n"
 const shrunk_page = "<p> hi </p><style>a\{b:c\}</style><script>x=1\n</script>"
 
-fn with_tool(scene: fn()) {
+pub fn with_tool(scene: fn()) {
   scenarios.run(
     main,
     autostart: false,
@@ -192,10 +195,6 @@ test "two runs with one output act as if one ran after the other" with scenarios
   with_tool(() => check_concurrent("page -q -o out", "other -q -o out"))
 }
 
-fn write_files(folder: Str, files: [(Str, Str)]) {
-  for (path, contents) in files { write_file("{folder}/{path}", contents) }
-}
-
 fn write_moth_site() {
   write_files("site", [
     ("index.fan", "<h1>  Moths  </h1>\n<!-- hi -->\n<style> a \{ color : red } </style>\n"),
@@ -280,31 +279,6 @@ test "a file that can't be read stops a site with 2" with scenarios {
   })
 }
 
-fn set_mode(path: Str, mode: u16) {
-  main_host().run_function(() => file_details.chmod(system.any_path(path), mode))
-}
-
-// Every file below a folder, hidden ones included, with its contents.
-fn files_in(folder: Path) -> Map<Text, Text> {
-  main_host().run_function(() => {
-    files = io.walk(folder, _ => true).filter(entry => entry.stat.kind is :file)
-    Map.of(files, file => (file.name, io.read_text(file.path)))
-  })
-}
-
-// Every name below the working folder, with the identity, size and time of what it names.
-fn snapshot() -> List<(Text, io.Stat)> {
-  main_host().run_function(() => io.walk(".", _ => true).map(entry => (entry.name, entry.stat)))
-}
-
-fn run_expecting_no_change(arguments: Str) -> CommandResult {
-  before = snapshot()
-  _ = tasks.sleep(1s)
-  result = run_command(arguments)
-  expect snapshot() == before
-  result
-}
-
 fn shrunk_moth_site() -> Map<Text, Text> {
   Map.of_pairs([
     ("index.fan", "<h1> Moths </h1><style>a\{color:red}</style>"),
@@ -374,12 +348,6 @@ test "one page with a mistake creates and changes nothing" with scenarios {
     expect result.exit_code == 1 and result.stdout == ""
     expect result.stderr.contains("shrink: tour/may.fan: line 4: ")
   })
-}
-
-// Expects exit code 2, with no file changed.
-fn expect_output_refused(arguments: Str, message: Str) {
-  expect run_expecting_no_change(arguments)
-    == CommandResult { exit_code: 2, stderr: "shrink: {message}\n" }
 }
 
 test "an output that isn't safe exits with 2, mistake or not, and is named" with scenarios {
@@ -452,8 +420,6 @@ fn count_file_operations(arguments: Str) -> Int {
   _ = run_command(arguments)
   sim.file_operations() - before
 }
-
-fn size_of(files: Map<Text, Text>) -> Int { files.values().sum(contents => contents.size) }
 
 test "a site's file that's saved during a run is written as one version, or not at all"
     with scenarios {
@@ -616,82 +582,6 @@ test "a site comes out as its files do, one by one" (drafts: List<Draft>, limit:
 
     rows = result.stdout.lines()[1..=expected.size].map(row => copy row.words().list()[0])
     expect rows == expected.keys().sorted_by(path => (-expected[path].size, path[..]))
-  })
-}
-
-fn expect_shrunk(input: Str, output: Str) {
-  expect run_command("-q", input) == CommandResult { stdout: output }
-}
-
-test "credits are kept, and other comments aren't" with scenarios {
-  with_tool(() => {
-    expect_shrunk(
-      "<style>\n  /*! Moth theme  by Juno */\n  /* purple */\n  a \{ color : red }\n</style>\n"
-        + "<script>\n  /*! Sparkles v2\n      Keep this notice. */\n"
-        + "  go( 1 ) ; // soon\n</script>\n",
-      "<style>/*! Moth theme  by Juno */a\{color:red}</style>"
-        + "<script>/*! Sparkles v2\n      Keep this notice. */go(1);</script>",
-    )
-    expect_shrunk(
-      "<style>nav /*! a */ a , p\n/*! b */\n\{ margin : 0/*!*/auto }</style>"
-        + "<script>let /*! c */ /* x */ /*! d */ n = m + /*! e */ +1</script>",
-      "<style>nav/*! a */a,p/*! b */\{margin:0/*!*/auto}</style>"
-        + "<script>let/*! c *//*! d */n=m+/*! e */+1</script>",
-    )
-    expect_shrunk(
-      "<script>a = 1\n/*! one */ /*! two */ b = 2 /*! three\n  lines\n*/\n"
-        + "c( 1\n  /*! four */\n, 2 ) /*! five */ // bye\n</script>",
-      "<script>a=1/*! one *//*! two */\nb=2/*! three\n  lines\n*/"
-        + "c(1/*! four */,2)/*! five */\n</script>",
-    )
-    expect_shrunk(
-      "<!--! no -->/*!  just   text  */<script>/* ! no */ /* /*! no */ //! no /*! no */\n"
-        + "f( \"/*!  text  */\" ) /*! it's ( not </script> yet **/ </script>",
-      "/*! just text */<script>f(\"/*!  text  */\")/*! it's ( not </script> yet **/</script>",
-    )
-  })
-}
-
-test "a credit counts in its section's row, and against the allowance" with scenarios {
-  report = """
-    file       before  after  saved
-    index.fan      63     46     17  26%
-    notes.txt      10     10      0   0%
-
-    section  before  after  saved
-    markup        9      8      1  11%
-    style         0      0      0    -
-    script       54     38     16  29%
-    pre           0      0      0    -
-    other        10     10      0   0%
-    total        73     56     17  23%
-    too big: 56 of 50 bytes, 6 over
-
-    """
-  with_tool(() => {
-    write_files("site", [
-      ("index.fan", "<script>\n/*! Sparkles by Juno */\n/* mine */\ngo( 1 );\n</script>\n"),
-      ("notes.txt", "/* a */  b"),
-    ])
-    expect run_command("site -o upload --allowance 50")
-      == CommandResult { exit_code: 3, stdout: report }
-    shrunk = "<script>/*! Sparkles by Juno */go(1);</script>"
-    expect read_file("upload/index.fan") == shrunk
-    expect run_command("upload/index.fan -q") == CommandResult { stdout: shrunk }
-    expect run_command("site/index.fan -q --allowance 45")
-      == CommandResult { exit_code: 3, stdout: shrunk, stderr: "too big: 46 of 45 bytes, 1 over\n" }
-  })
-}
-
-test "a credit that's never closed is a mistake" with scenarios {
-  with_tool(() => {
-    write_file("page.fan", `<style>a{} /*!/ by Juno </style>`)
-    expect run_command("page.fan -o out.fan") == CommandResult {
-      exit_code: 1,
-      stderr: "shrink: at the end of the page: a comment is never closed\n",
-    }
-
-    expect read_file("out.fan") is none
   })
 }
 

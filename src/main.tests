@@ -3,121 +3,30 @@ import file_details
 import sim
 import tasks
 import server/scenarios {
-  CommandResult, check_all_or_nothing, check_concurrent, main_host, read_file, run_command,
-  write_file,
+  CommandResult, check_all_or_nothing, check_concurrent, main_host, read_file, remove_file,
+  run_command, write_file,
 }
-import ./end_to_end/helpers {
-  expect_output_refused, files_in, run_expecting_no_change, set_mode, size_of, write_files,
-}
+import ./end_to_end/helpers { expect_output_refused, files_in, set_mode, size_of, write_files }
+import ./end_to_end/made_up_files { Contents, Name, Place, is_hidden, path_of }
 
-const page = "<p> hi  </p>\n<style> a \{ b : c \} </style><script> x = 1 // one\n</script>\n"
-const shrunk_page = "<p> hi </p><style>a\{b:c\}</style><script>x=1\n</script>"
+pub const sample_page =
+  "<p> hi  </p>\n<style> a \{ b : c \} </style><script> x = 1 // one\n</script>\n"
 
+pub const shrunk_sample = "<p> hi </p><style>a\{b:c\}</style><script>x=1\n</script>"
+
+// Runs `scene` where `run_command` starts the tool, beside two pages and an earlier output.
 pub fn with_tool(scene: fn()) {
   scenarios.run(
     main,
     autostart: false,
-    files: [("page", page), ("other", "a  b"), ("out", "old")],
+    files: [("page", sample_page), ("other", "a  b"), ("out", "old")],
     scene,
   )
 }
 
-test "the page goes to standard output, and the savings to standard error" with scenarios {
-  report = """
-    section  before  after  saved
-    markup       29     26      3  10%
-    style        21     14      7  33%
-    script       23     13     10  43%
-    pre           0      0      0    -
-    total        73     53     20  27%
-
-    """
-  with_tool(() => {
-    expect run_command("page") == CommandResult { stdout: shrunk_page, stderr: report }
-  })
-}
-
-test "it reads standard input, and saves to a file" with scenarios {
-  with_tool(() => {
-    expect run_command("-q", input: page) == CommandResult { stdout: shrunk_page }
-    expect run_command("-q", input: "") == CommandResult {}
-    expect run_command("- -q -o out", input: page) == CommandResult {}
-    expect read_file("out") == shrunk_page
-  })
-}
-
-test "a page of many pieces is shrunk and counted whole" with scenarios {
-  report = """
-    section   before    after   saved
-    markup    87,000   78,000   9,000  10%
-    style     63,000   42,000  21,000  33%
-    script    69,000   39,000  30,000  43%
-    pre            0        0       0    -
-    total    219,000  159,000  60,000  27%
-
-    """
-  with_tool(() => {
-    write_file("long", page.repeat(3000))
-    expect run_command("long -o out") == CommandResult { stderr: report }
-    expect read_file("out") == shrunk_page.repeat(3000)
-  })
-}
-
-test "a page with a mistake is refused, and the old output stays" with scenarios {
-  with_tool(() => {
-    write_file("long", "word\n".repeat(20_000) + "<script>)")
-    expect run_command("long -o out") == CommandResult {
-      exit_code: 1,
-      stderr: "shrink: line 20001: a closing bracket doesn't match what's open\n",
-    }
-
-    expect run_command("-o out", input: "a <!-- b") == CommandResult {
-      exit_code: 1,
-      stderr: "shrink: at the end of the page: a comment is never closed\n",
-    }
-
-    expect read_file("out") == "old"
-  })
-}
-
-// Expects exit code 1 for this page, with no output.
-fn expect_mistake(input: Str, message: Str) {
-  expect run_command("-o new", input)
-    == CommandResult { exit_code: 1, stderr: "shrink: {message}\n" }
-  expect read_file("new") is none
-}
-
-test "each problem has its own message, and leaves no file behind" with scenarios {
-  with_tool(() => {
-    expect_mistake("<!doctype>", "line 1: a comment has to start with <!--")
-    expect_mistake("\n</3", "line 2: </ has to be followed by a tag's name")
-    expect_mistake("<style></b>", "line 1: </ has to start this section's own closing tag")
-    expect_mistake("<b\n<i>", "line 2: a tag is missing its >")
-    expect_mistake("<a b='\n'>", "line 1: a string is missing its closing quote")
-    expect_mistake("<script>/*", "at the end of the page: a comment is never closed")
-    expect_mistake(
-      "<pre>",
-      "at the end of the page: a style, script or pre section is missing its closing tag",
-    )
-    expect_mistake(
-      "<style>(\n</style>",
-      "line 2: a bracket or an at-rule is still open at the end of its section",
-    )
-    expect_mistake("<script>(]", "line 1: a closing bracket doesn't match what's open")
-    expect_mistake(
-      `<style>a{b{`,
-      "line 1: a style rule can't start inside declarations or brackets",
-    )
-    expect_mistake(
-      "<script>" + "(\n".repeat(257),
-      "line 257: brackets are nested more than 256 deep",
-    )
-  })
-}
-
 test "the page itself is never overwritten" with scenarios {
   with_tool(() => {
-    write_file("page", each(page, "a b"))
+    write_file("page", each(sample_page, "a b"))
     expect_output_refused(
       "page -o ./page",
       "--out is the page itself, whose comments would be lost (see --help)",
@@ -154,12 +63,14 @@ test "a missing page or a wrong option exits with 2" with scenarios {
 test "a page's allowance is compared with its shrunk size, after the report" with scenarios {
   with_tool(() => {
     report = run_command("page").stderr
-    expect run_command("page --allowance 53")
-      == CommandResult { stdout: shrunk_page, stderr: "{report}fits: 53 of 53 bytes, 0 to spare\n" }
+    expect run_command("page --allowance 53") == CommandResult {
+      stdout: shrunk_sample,
+      stderr: "{report}fits: 53 of 53 bytes, 0 to spare\n",
+    }
 
     expect run_command("page -o out --allowance 52")
       == CommandResult { exit_code: 3, stderr: "{report}too big: 53 of 52 bytes, 1 over\n" }
-    expect read_file("out") == shrunk_page
+    expect read_file("out") == shrunk_sample
   })
 }
 
@@ -193,161 +104,6 @@ test "whatever fails, the output is the old one or the new one" with scenarios {
 
 test "two runs with one output act as if one ran after the other" with scenarios {
   with_tool(() => check_concurrent("page -q -o out", "other -q -o out"))
-}
-
-fn write_moth_site() {
-  write_files("site", [
-    ("index.fan", "<h1>  Moths  </h1>\n<!-- hi -->\n<style> a \{ color : red } </style>\n"),
-    ("tour/MAY.FAN", "<script>\n  go( 1 ) // soon\n</script>\n<pre> \\o/ </pre>\n"),
-    ("pics/moth.gif", "GIF89a  <!x  " + "m".repeat(987)),
-    ("b.txt", "a  b"),
-    ("a.fan", "a   bc\n"),
-    (".draft.fan", "<!x"),
-    (".old/index.fan", "<pre>"),
-  ])
-}
-
-const moth_report = """
-  file           before  after  saved
-  pics/moth.gif   1,000  1,000      0   0%
-  index.fan          66     43     23  34%
-  tour/MAY.FAN       54     39     15  27%
-  a.fan               7      4      3  42%
-  b.txt               4      4      0   0%
-
-  section  before  after  saved
-  markup       61     40     21  34%
-  style        27     20      7  25%
-  script       28     15     13  46%
-  pre          11     11      0   0%
-  other     1,004  1,004      0   0%
-  total     1,131  1,090     41   3%
-
-  """
-
-test "a site is measured, and its report and verdict go to standard output" with scenarios {
-  with_tool(() => {
-    write_moth_site()
-    expect run_command("site") == CommandResult { stdout: moth_report }
-    expect run_command("site/ --allowance 1089") == CommandResult {
-      exit_code: 3,
-      stdout: "{moth_report}too big: 1,090 of 1,089 bytes, 1 over\n",
-    }
-
-    expect run_command("site -q --allowance 1090") == CommandResult {}
-  })
-}
-
-test "only a name that ends in .fan is a page" with scenarios {
-  with_tool(() => {
-    for name in ["a.Fan", "é.fan", "fan", "afan", "a.fans", "a.fan.gif", "b.fan/c", "éééx"] {
-      write_file("site/{name}", "<!x")
-    }
-
-    refused = run_command("site").stderr.lines().map(line => line.split(':').get(1))
-    expect refused == [some(" a.Fan"), some(" é.fan")]
-  })
-}
-
-test "every page with a mistake is named, in path order, with no report" with scenarios {
-  with_tool(() => {
-    write_files("site", [
-      ("tour/may.fan", "a\n<script>\nf(\n</script>"),
-      ("tour.fan", "<pre>"),
-      ("a.fan", "fine"),
-      ("my\nb.fan", "<!x"),
-    ])
-    expect run_command("site --allowance 0") == CommandResult {
-      exit_code: 1,
-      stderr: """
-        shrink: my\\x0ab.fan: line 1: a comment has to start with <!--
-        shrink: tour.fan: at the end of the page: a style, script or pre section is missing its closing tag
-        shrink: tour/may.fan: line 4: a bracket or an at-rule is still open at the end of its section
-
-        """,
-    }
-  })
-}
-
-test "a file that can't be read stops a site with 2" with scenarios {
-  with_tool(() => {
-    write_moth_site()
-    path = each("site/index.fan", "site/pics/moth.gif", "site/pics")
-    set_mode(path, 0)
-    expect run_command("site --allowance 1M")
-      == CommandResult { exit_code: 2, stderr: "shrink: \"{path}\": access is denied\n" }
-  })
-}
-
-fn shrunk_moth_site() -> Map<Text, Text> {
-  Map.of_pairs([
-    ("index.fan", "<h1> Moths </h1><style>a\{color:red}</style>"),
-    ("tour/MAY.FAN", "<script>go(1)\n</script><pre> \\o/ </pre>"),
-    ("pics/moth.gif", "GIF89a  <!x  " + "m".repeat(987)),
-    ("b.txt", "a  b"),
-    ("a.fan", "a bc"),
-  ])
-}
-
-test "a site's pages are shrunk and its other files copied, to the same paths" with scenarios {
-  shrunk_report = """
-    file           before  after  saved
-    pics/moth.gif   1,000  1,000      0  0%
-    index.fan          43     43      0  0%
-    tour/MAY.FAN       39     39      0  0%
-    a.fan               4      4      0  0%
-    b.txt               4      4      0  0%
-
-    section  before  after  saved
-    markup       40     40      0  0%
-    style        20     20      0  0%
-    script       15     15      0  0%
-    pre          11     11      0  0%
-    other     1,004  1,004      0  0%
-    total     1,090  1,090      0  0%
-    fits: 1,090 of 1,090 bytes, 0 to spare
-
-    """
-  with_tool(() => {
-    write_moth_site()
-    expect run_command("site -o upload --allowance 2K")
-      == CommandResult { stdout: "{moth_report}fits: 1,090 of 2,000 bytes, 910 to spare\n" }
-    expect files_in("upload") == shrunk_moth_site()
-    expect run_expecting_no_change("upload --allowance 1090")
-      == CommandResult { stdout: shrunk_report }
-  })
-}
-
-test "a site that's too big still replaces the old output, and deletes nothing" with scenarios {
-  with_tool(() => {
-    write_moth_site()
-    write_files("upload", [("a.fan", "old"), ("pics/moth.gif", "old"), (".git/HEAD", "mine")])
-    expect run_command("site -o upload -q --allowance 1k")
-      == CommandResult { exit_code: 3, stdout: "too big: 1,090 of 1,000 bytes, 90 over\n" }
-    var expected = shrunk_moth_site()
-    expected[".git/HEAD"] = "mine"
-    expect files_in("upload") == expected
-  })
-}
-
-test "the output folder is made even for an empty site, but its empty folders aren't"
-    with scenarios {
-  with_tool(() => {
-    write_file("site/drafts/.a.fan", "")
-    expect run_command("site -o new/upload -q --allowance 0") == CommandResult {}
-    expect main_host().run_function(() => io.list_names("new/upload")) == []
-  })
-}
-
-test "one page with a mistake creates and changes nothing" with scenarios {
-  with_tool(() => {
-    write_files("site", [("a.fan", "new   words"), ("tour/may.fan", "a\n<script>\nf(\n</script>")])
-    if each(true, false) { write_file("site/b.fan", "<!x") }
-    write_file("upload/a.fan", "old")
-    result = run_expecting_no_change("site -o {each("upload", "new")}")
-    expect result.exit_code == 1 and result.stdout == ""
-    expect result.stderr.contains("shrink: tour/may.fan: line 4: ")
-  })
 }
 
 test "an output that isn't safe exits with 2, mistake or not, and is named" with scenarios {
@@ -512,76 +268,6 @@ test "two runs of one site act as if one ran after the other" with scenarios {
   with_tool(() => {
     write_files("site", [("a.fan", "a  b"), ("pics/b.gif", "GIF  89")])
     check_concurrent("site -o upload", "site -o upload --allowance 9")
-  })
-}
-
-table Place | path: Str {
-  top       | ""
-  tour      | "tour/"
-  deep      | "tour/a.fan.d/"
-  hidden    | "tour/.old/"
-}
-
-table Name | text: Str  | is_page: Bool {
-  page     | "a.fan"    | true
-  capitals | "B.FAN"    | true
-  draft    | ".a.fan"   | true
-  picture  | "tour.gif" | false
-}
-
-table Contents | text: Str                    | is_original: Bool {
-  empty        | ""                           | false
-  words        | "a  b\n"                     | true
-  tight        | "a b"                        | false
-  sections     | page                         | true
-  broken       | "a\n<!x"                     | true
-  unfinished   | "<pre>"                      | true
-  one_spare    | "a b\n"                      | true
-  same_size    | "a\tb"                       | false
-  credited     | "<style>/*! a  b */</style>" | false
-}
-
-fn path_of(place: Place, name: Name) -> Text { place.path + name.text }
-
-fn is_hidden(place: Place, name: Name) -> Bool { place is :hidden or name is :draft }
-
-data Draft { place: Place, name: Name, contents: Contents }
-
-test "a site comes out as its files do, one by one" (drafts: List<Draft>, limit: u8)
-    with scenarios {
-  with_tool(() => {
-    write_file("site/.keep", "")
-    var visible = Map<Text, Draft>()
-    for draft in drafts {
-      path = path_of(draft.place, draft.name)
-      write_file("site/{path}", draft.contents.text)
-      if not is_hidden(draft.place, draft.name) { visible[path] = draft }
-    }
-
-    var expected = Map<Text, Text>(), messages = ""
-    for path in visible.keys().sorted() {
-      expected[path] = visible[path].contents.text
-      if visible[path].name.is_page {
-        alone = run_command("site/{path} -q")
-        expected[path] = alone.stdout
-        messages.add(alone.stderr.replace("shrink:", "shrink: {path}:"))
-      }
-    }
-
-    command = "site -o upload --allowance {limit}"
-    if messages != "" {
-      expect run_expecting_no_change(command) == CommandResult { exit_code: 1, stderr: messages }
-      return
-    }
-
-    result = run_command(command)
-    total = size_of(expected)
-    expect files_in("upload") == expected
-    expect result.exit_code == if total <= limit { 0 } else { 3 }
-    expect result.stdout.contains(": {total.with_commas()} of {limit} bytes")
-
-    rows = result.stdout.lines()[1..=expected.size].map(row => copy row.words().list()[0])
-    expect rows == expected.keys().sorted_by(path => (-expected[path].size, path[..]))
   })
 }
 
@@ -787,7 +473,7 @@ fn edit_file(path: Str, how: Edit) {
       write_file("draft", "r".repeat(200_000))
       move_file("draft", path)
     }
-    :removed => scenarios.remove_file(path)
+    :removed => remove_file(path)
   }
 }
 

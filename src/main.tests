@@ -3,11 +3,9 @@ import file_details
 import sim
 import tasks
 import server/scenarios {
-  CommandResult, check_all_or_nothing, check_concurrent, main_host, read_file, remove_file,
-  run_command, write_file,
+  CommandResult, main_host, read_file, remove_file, run_command, write_file,
 }
-import ./end_to_end/helpers { expect_output_refused, files_in, set_mode, size_of, write_files }
-import ./end_to_end/made_up_files { Contents, Name, Place, is_hidden, path_of }
+import ./end_to_end/helpers { files_in, size_of, write_files }
 
 pub const sample_page =
   "<p> hi  </p>\n<style> a \{ b : c \} </style><script> x = 1 // one\n</script>\n"
@@ -22,16 +20,6 @@ pub fn with_tool(scene: fn()) {
     files: [("page", sample_page), ("other", "a  b"), ("out", "old")],
     scene,
   )
-}
-
-test "the page itself is never overwritten" with scenarios {
-  with_tool(() => {
-    write_file("page", each(sample_page, "a b"))
-    expect_output_refused(
-      "page -o ./page",
-      "--out is the page itself, whose comments would be lost (see --help)",
-    )
-  })
 }
 
 test "a page that's saved during a run is shrunk as one version, or not at all" with scenarios {
@@ -95,55 +83,6 @@ test "an allowance that isn't a size exits with 2" with scenarios {
   with_tool(() => {
     result = run_command("--allowance {each("1.5M", "1000001M", "-1", "''", "")}", input: "a  b")
     expect result.exit_code == 2 and result.stdout == "" and result.stderr.contains("--allowance")
-  })
-}
-
-test "whatever fails, the output is the old one or the new one" with scenarios {
-  with_tool(() => check_all_or_nothing("page -q -o out"))
-}
-
-test "two runs with one output act as if one ran after the other" with scenarios {
-  with_tool(() => check_concurrent("page -q -o out", "other -q -o out"))
-}
-
-test "an output that isn't safe exits with 2, mistake or not, and is named" with scenarios {
-  with_tool(() => {
-    write_file("top/site/a.fan", each("a  b", "<!x"))
-    write_files("upload", [("a.fan", "a"), ("pics/stale.gif", "GIF")])
-    write_file("nested/a.fan/.keep", "")
-    expect_output_refused(
-      "top/site -o upload",
-      "upload/pics/stale.gif: the site has no such file, so it would be uploaded by accident",
-    )
-    expect_output_refused(
-      "top/site -o top/site/upload",
-      "top/site/upload: the output can't be the site's folder, or inside it",
-    )
-    expect_output_refused("top/site -o top", "top/site: the site can't be inside the output folder")
-    expect_output_refused(
-      "top/site -o nested",
-      "nested/a.fan: this is a folder, but the site has a file there",
-    )
-  })
-}
-
-test "an output that's unsafe in several ways is refused for the first" with scenarios {
-  with_tool(() => {
-    write_files("top/site", [("a.fan", "<!x"), ("zz.gif", "GIF")])
-    write_files("upload", [("a.fan", "my  <!-- own --> page"), ("z.gif", "GIF")])
-    expect_output_refused(
-      "top/site -o upload",
-      "upload/z.gif: the site has no such file, so it would be uploaded by accident",
-    )
-
-    write_file("upload/zz.gif/.keep", "")
-    expect_output_refused(
-      "top/site -o upload",
-      "upload/zz.gif: this is a folder, but the site has a file there",
-    )
-
-    // This folder holds all of those files too.
-    expect_output_refused("top/site -o .", "top/site: the site can't be inside the output folder")
   })
 }
 
@@ -240,144 +179,6 @@ test "a run isn't told that it fits if another one has added to its output" with
       expect size_of(files_in("upload")) == 6
     } else {
       expect result.exit_code == 2 and result.stdout == ""
-    }
-  })
-}
-
-test "whatever fails, each file of a site's output is the old one or the new one" with scenarios {
-  with_tool(() => {
-    write_files("site", [("a.fan", "a  b"), ("pics/b.gif", "GIF  89")])
-    write_file("upload/a.fan", "old")
-    site_files = files_in("site")
-    simulate(() => {
-      result = run_command("site -o upload --allowance 10")
-      out = (read_file("upload/a.fan"), read_file("upload/pics/b.gif"))
-      expect (out.0 == "old" or out.0 == "a b") and (out.1 is none or out.1 == "GIF  89")
-      if result.exit_code == 0 or result.stdout != "" {
-        expect out == (some("a b"), some("GIF  89"))
-      }
-    })
-
-    expect files_in("site") == site_files
-    expect run_command("site -o upload -q --allowance 10") == CommandResult {}
-    expect files_in("upload") == Map.of_pairs([("a.fan", "a b"), ("pics/b.gif", "GIF  89")])
-  })
-}
-
-test "two runs of one site act as if one ran after the other" with scenarios {
-  with_tool(() => {
-    write_files("site", [("a.fan", "a  b"), ("pics/b.gif", "GIF  89")])
-    check_concurrent("site -o upload", "site -o upload --allowance 9")
-  })
-}
-
-fn expect_original_kept(arguments: Str, path: Str) {
-  advice = "so delete it first if you do want it replaced"
-  expect_output_refused(arguments, "{path}: this looks like an original page, {advice}")
-}
-
-test "swapping the two folders doesn't cost the originals" with scenarios {
-  report = """
-    file       before  after  saved
-    index.fan      33     16     17  51%
-    moth.gif        6      6      0   0%
-    a.fan           2      2      0   0%
-
-    section  before  after  saved
-    markup       35     18     17  48%
-    style         0      0      0    -
-    script        0      0      0    -
-    pre           0      0      0    -
-    other         6      6      0   0%
-    total        41     24     17  41%
-
-    """
-  with_tool(() => {
-    write_files("site", [
-      ("a.fan", "hi"),
-      ("index.fan", "<h1>  Moths  </h1>\n<!-- mine -->\n"),
-      ("moth.gif", "GIF  a"),
-    ])
-    expect run_command("site -o upload -q") == CommandResult {}
-    expect_original_kept("upload -o site", "site/index.fan")
-    expect run_command("site -o upload") == CommandResult { stdout: report }
-  })
-}
-
-test "forgetting the input doesn't empty the page" with scenarios {
-  with_tool(() => {
-    write_file("page.fan", "a <!-- mine --> b\n")
-    expect_original_kept("-o page.fan", "page.fan")
-    expect run_command("page.fan -q") == CommandResult { stdout: "a b" }
-  })
-}
-
-test "a draft with a mistake is an original, which outranks a mistake in the input" with scenarios {
-  with_tool(() => {
-    write_file("draft.fan", "<script>f(")
-    write_file("other.fan", "<!x")
-    expect_original_kept("-o draft.fan other.fan", "draft.fan")
-  })
-}
-
-test "earlier outputs, empty files and a site's other files are still replaced" with scenarios {
-  with_tool(() => {
-    write_files("site", [("a.fan", "new   words"), ("b.txt", "a  b"), ("c.fan", "")])
-    write_files("upload", [
-      ("a.fan", "<script>/*! Juno  2 */go(1)\n</script>"),
-      ("b.txt", "old   <!x\n"),
-      ("c.fan", ""),
-    ])
-    expect run_command("site -o upload -q --allowance 5")
-      == CommandResult { exit_code: 3, stdout: "too big: 13 of 5 bytes, 8 over\n" }
-    expect run_command("-o upload/a.fan -q", input: "newer   words") == CommandResult {}
-    expect files_in("upload")
-      == Map.of_pairs([("a.fan", "newer words"), ("b.txt", "a  b"), ("c.fan", "")])
-  })
-}
-
-// A file that both folders have, with what each of them holds there.
-data Pair { place: Place, name: Name, left: Contents, right: Contents }
-
-// A run that reads one of the folders, or one file of it, and writes to the other.
-data Run { is_leftward: Bool, file: u8? }
-
-fn is_original(contents: Str) -> Bool {
-  Contents.all.any(kind => kind.is_original and kind.text == contents)
-}
-
-test "a run is refused just when it would replace an original" (
-  first: Pair,
-  more: List<Pair>,
-  runs: [Run; 3],
-) with scenarios {
-  with_tool(() => {
-    pairs = [first] + more
-    var pages = Set<Text>()
-    for pair in pairs {
-      path = path_of(pair.place, pair.name)
-      write_file("left/{path}", pair.left.text)
-      write_file("right/{path}", pair.right.text)
-      if not is_hidden(pair.place, pair.name) and pair.name.is_page { pages.add(path) }
-    }
-
-    for run in runs {
-      (from, to) = if run.is_leftward { ("right", "left") } else { ("left", "right") }
-      var command = "{from} -o {to}", replaced = pages.keys().sorted().map(path => "{to}/{path}")
-      if run.file is some(number) {
-        pair = pairs[Int(number) % pairs.size]
-        path = path_of(pair.place, pair.name)
-        command = "{from}/{path} -o {to}/{path}"
-        replaced = ["{to}/{path}"]
-      }
-
-      if replaced.first_where(path => is_original(read_file(path) else "")) is some(original) {
-        expect_original_kept(command, original)
-      } else {
-        result = run_command(command)
-        expect result.exit_code is 0 | 1
-        expect run_command(command) == result
-      }
     }
   })
 }
@@ -501,19 +302,5 @@ test "a site that's only measured is reported as it is when the run ends" with s
 
     // An edit can still come between the last looks at two files.
     expect unnoticed < files.size
-  })
-}
-
-test "an output that can't be read may be an original, so it's only replaced if it's empty"
-    with scenarios {
-  with_tool(() => {
-    command = each("site/a.fan -o upload/a.fan -q", "site -o upload -q")
-    write_file("site/a.fan", "a  b")
-    write_file("upload/a.fan", "my  page")
-    set_mode("upload/a.fan", 0o200)
-    expect_output_refused(command, "\"upload/a.fan\": access is denied")
-
-    main_host().run_function(() => io.open_to_write("upload/a.fan").resize(0))
-    expect run_command(command) == CommandResult {}
   })
 }

@@ -1,11 +1,7 @@
 // Comments that start with `/*!` are kept.
 import server/scenarios { CommandResult, read_file, run_command, write_file }
 import ../main { with_tool }
-import ./helpers { write_files }
-
-fn expect_shrunk(input: Str, output: Str) {
-  expect run_command("-q", input) == CommandResult { stdout: output }
-}
+import ./helpers { expect_shrunk, write_files }
 
 test "credits are kept, and other comments aren't" with scenarios {
   with_tool(() => {

@@ -36,6 +36,10 @@ pub fn run_expecting_no_change(arguments: Str) -> CommandResult {
   result
 }
 
+pub fn expect_shrunk(input: Str, output: Str) {
+  expect run_command("-q", input) == CommandResult { stdout: output }
+}
+
 // Expects exit code 2, with no file changed.
 pub fn expect_output_refused(arguments: Str, message: Str) {
   expect run_expecting_no_change(arguments)

@@ -70,6 +70,18 @@ test "earlier outputs, empty files and a site's other files are still replaced" 
   })
 }
 
+test "a file that shrinking would change, but not make smaller, is replaced" with scenarios {
+  with_tool(() => {
+    write_file("page.fan", "new   words\n")
+    write_file("out.fan", "a\tb")
+    result = run_command("page.fan -o out.fan --allowance 9")
+    expect result.exit_code == 0 and result.stdout == ""
+    expect result.stderr.ends_with("\nfits: 9 of 9 bytes, 0 to spare\n")
+    expect read_file("out.fan") == "new words"
+    expect run_command("out.fan -q") == CommandResult { stdout: "new words" }
+  })
+}
+
 test "an output that can't be read may be an original, so it's only replaced if it's empty"
     with scenarios {
   with_tool(() => {

@@ -1,6 +1,7 @@
 // Shrinking a single page, and refusing one that has a mistake.
 import server/scenarios { CommandResult, read_file, run_command, write_file }
 import ../main { sample_page, shrunk_sample, with_tool }
+import ./helpers { expect_shrunk }
 
 test "the page goes to standard output, and the savings to standard error" with scenarios {
   report = """
@@ -23,6 +24,24 @@ test "it reads standard input, and saves to a file" with scenarios {
     expect run_command("-q", input: "") == CommandResult {}
     expect run_command("- -q -o out", input: sample_page) == CommandResult {}
     expect read_file("out") == shrunk_sample
+  })
+}
+
+test "the gaps and line breaks that carry meaning are kept" with scenarios {
+  with_tool(() => {
+    expect_shrunk(
+      "<style>\n@media screen and ( min-width: 40em ) \{\n"
+        + "  nav  a :hover , h1 + p \{ width : calc( 1em  +  2px ) ; content : \"a  b\" }\n"
+        + "}\n</style>\n",
+      `<style>@media screen and (min-width:40em){`
+        + `nav a :hover,h1+p{width:calc(1em + 2px);content:"a  b"}}</style>`,
+    )
+    expect_shrunk(
+      "I  <3 <b>moths</b>  <i>too</i>\r\n<PRE class = art > \\o/  <!-- --> </pre>\n"
+        + "<script>\nn = a + + b\nn ++\nf( 1 ,\n  `x\n  y` ) ; m = n -\n  1\n</script>",
+      "I <3 <b>moths</b> <i>too</i><PRE class=art> \\o/  <!-- --> </pre>"
+        + "<script>n=a+ +b\nn++\nf(1,`x\n  y`);m=n-1\n</script>",
+    )
   })
 }
 

@@ -108,6 +108,34 @@ test "the output folder is made even for an empty site, but its empty folders ar
   })
 }
 
+test "an empty page has a row, a hidden file has none, and an exact fit fits" with scenarios {
+  report = """
+    file       before  after  saved
+    a.fan.bak       3      3      0   0%
+    b.Fan           6      3      3  50%
+    empty.fan       0      0      0    -
+
+    section  before  after  saved
+    markup        6      3      3  50%
+    style         0      0      0    -
+    script        0      0      0    -
+    pre           0      0      0    -
+    other         3      3      0   0%
+    total         9      6      3  33%
+    fits: 6 of 6 bytes, 0 to spare
+
+    """
+  with_tool(() => {
+    write_files("site", [
+      ("b.Fan", "a   b\n"),
+      ("a.fan.bak", "x y"),
+      ("empty.fan", ""),
+      (".git/HEAD", "main"),
+    ])
+    expect run_command("site --allowance 6") == CommandResult { stdout: report }
+  })
+}
+
 test "only a name that ends in .fan is a page" with scenarios {
   with_tool(() => {
     for name in ["a.Fan", "é.fan", "fan", "afan", "a.fans", "a.fan.gif", "b.fan/c", "éééx"] {

@@ -2,52 +2,55 @@
 # Edits the page in the middle of a run, for each way that a file can come in. A run may only
 # succeed if all that it read was one version of the page.
 set -eu
+. "$(dirname "$0")/helpers.sh"
 
 named() { "$PROGRAM" page; }
 redirected() { "$PROGRAM" < page; }
 open_for_writing() { "$PROGRAM" <> page; }
 partly_read() { { read -r first_line; "$PROGRAM"; } < page; }
 
-# The page is far longer than a pipe holds, so a run waits for its output to be read.
-version() { yes "$1  words" | head -n 200000; }
+# Each of these prints the old or the new version of a page. Either script is fine, but the new one
+# is longer at its start, so a mixture of the two has a mistake.
+words() { lines_of 200000 "$1  words"; }
 
-written_over() { version new 1<> page; }
-saved_again() { version new > page; }
-added_to() { version new >> page; }
-cut_short() { echo new > page; }
-
-# The run still has the old file, whole.
-renamed_over() { version new > draft; mv draft page; }
-
-expect_exit() {
-  edit=$1 expected_code=$2
-  version old > page
-  touch -t 200001010000 page
-  { code=0; $way_in 2> err || code=$?; echo $code > code; } | { read -r line; $edit; cat > out; }
-  if [ "$(cat code)" != "$expected_code" ]; then
-    echo "$way_in, $edit: expected exit code $expected_code, but got $(cat code)"
-    failed=1
-  fi
+script() {
+  if [ "$1" = new ]; then echo '<script>/* new */'; else echo '<script>'; fi
+  lines_of 200000 'go( 1 ) ;'
+  echo '</script>'
 }
 
-failed=0
-for way_in in named redirected open_for_writing partly_read; do
-  for edit in written_over saved_again added_to cut_short; do expect_exit $edit 2; done
-  expect_exit renamed_over 0
-  [ "$(sort -u out)" = 'old words' ]
-done
+# Each of these is a way for the file `new` to be saved as the page.
+written_over() { cat new 1<> page; }
+saved_again() { cp new page; }
+added_to() { cat new >> page; }
+cut_short() { echo new > page; }
+renamed_over() { cp new draft; mv draft page; }
 
-# Each version of this page is fine, but a mixture of the two has a mistake.
-script() { echo "<script>$1"; yes 'go( 1 ) ;' | head -n 200000; echo '</script>'; }
-script '/* new */' > new
-for way_in in named redirected open_for_writing; do
-  script '' > page
-  { code=0; $way_in 2> err || code=$?; echo $code > code; } \
-    | { head -c 1 > out; cp new page; cat > out; }
-  if [ "$(cat code)" != 2 ] || ! grep -q 'has changed' err; then
-    echo "$way_in, a script saved again: exit code $(cat code): $(cat err)"
-    failed=1
-  fi
-done
+# Makes the edit once the run's first byte has come. The output is far longer than a pipe holds, so
+# the run can't end before that.
+expect_edited_run() {
+  edit=$1 trying="$way_in, $contents $1"
+  cp old page
+  touch -t 200001010000 page
+  { dd bs=1 count=1 2> /dev/null; $edit; cat; } < pipe > out &
+  expect_exit "$2" $way_in > pipe
+  wait $!
+}
 
-exit $failed
+mkfifo pipe
+for contents in words script; do
+  $contents old > old
+  $contents new > new
+  for way_in in named redirected open_for_writing partly_read; do
+    for edit in written_over saved_again added_to cut_short; do
+      expect_edited_run $edit 2
+      expect_message 'has changed'
+    done
+
+    # The run still has the old file, whole.
+    expect_edited_run renamed_over 0
+    cp old page
+    $way_in 2> err | cmp -s - out || fail "the output isn't the old page's"
+    if [ $contents = words ]; then [ "$(sort -u out)" = 'old words' ]; fi
+  done
+done

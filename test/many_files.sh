@@ -1,6 +1,7 @@
 #!/bin/sh
 # Shrinks a site that has far more files and folders than the program may have open at once.
 set -eu
+. "$(dirname "$0")/helpers.sh"
 
 # Makes 500 folders, each with a page that has these contents and a picture.
 make_site() {
@@ -22,9 +23,7 @@ diff -r expected upload
 [ "$(tail -n 1 report)" = 'fits: 5,000 of 5,000 bytes, 0 to spare' ]
 [ "$(grep -c / report)" = 1000 ]
 
-code=0
-"$PROGRAM" broken -o upload 2> err || code=$?
-[ $code = 1 ]
+expect_exit 1 "$PROGRAM" broken -o upload
 diff -r expected upload
 seq 500 | sed 's|.*|shrink: &/page.fan: line 1: a comment has to start with <!--|' \
   | LC_ALL=C sort | cmp - err

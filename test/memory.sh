@@ -2,6 +2,7 @@
 # Compares the whole command's peak memory on a short page and on one that's 100 times as long, by
 # each way that a page can come in and go out. A site has it both as a page and as a file to copy.
 set -eu
+. "$(dirname "$0")/helpers.sh"
 
 if ! command time -f %M -o peak true 2> /dev/null; then
   echo "GNU time is needed to measure memory" > "$SKIP_FILE"
@@ -11,17 +12,16 @@ fi
 # Two runs on one page differ by about 500 KB. Keeping any one part of the long page takes 16 MB.
 slack_kb=4000
 
-run_of() { head -c "$size" /dev/zero | tr '\0' "$1"; }
-lines_of() { yes "$1" | head -n $((size / 20)); }
-
-# Prints a page whose parts each have `size` bytes or more.
+# Prints a page whose parts each have this many bytes or more.
 page() {
-  size=$1
-  printf '<!--'; run_of -; printf '%s' '--><pre>'; run_of ' '; printf '</pre>'
-  run_of '\n'; run_of a
-  printf '<script>"'; run_of /; printf '"'; lines_of 'if ( a ) { b [ 1 ] } // c'; printf '</script>'
-  lines_of '<style> a { b : c } </style>'
-  printf '<style>/*!'; run_of a; printf '*/'; lines_of '/*! one of a great many */'; printf '</style>'
+  bytes=$1 lines=$(($1 / 20))
+  printf '<!--'; run_of $bytes -; printf '%s' '--><pre>'; run_of $bytes ' '; printf '</pre>'
+  run_of $bytes '\n'; run_of $bytes a
+  printf '<script>"'; run_of $bytes /; printf '"'
+  lines_of $lines 'if ( a ) { b [ 1 ] } // c'; printf '</script>'
+  lines_of $lines '<style> a { b : c } </style>'
+  printf '<style>/*!'; run_of $bytes a; printf '*/'
+  lines_of $lines '/*! one of a great many */'; printf '</style>'
 }
 
 measured() { command time -f %M -o peak "$PROGRAM" "$@" 2> report; }
@@ -56,10 +56,7 @@ peak_of() {
 }
 
 expect_same_memory() {
-  if [ "$3" -gt $(($2 + slack_kb)) ]; then
-    echo "$1: the short page took $2 KB, but the long one took $3 KB"
-    exit 1
-  fi
+  [ "$3" -le $(($2 + slack_kb)) ] || fail "$1: the short page took $2 KB, but the long one $3 KB"
 }
 
 page 160000 > short
@@ -76,7 +73,7 @@ done
 
 # A mistake at the very end has its line without the page having been kept.
 peak_of_refused() {
-  { cat "$1"; printf '<script>)'; } | measured -o out || true
+  { cat "$1"; printf '<script>)'; } | expect_exit 1 measured -o out
   grep -q "^shrink: line $(($(wc -l < "$1") + 1)): " report
   tail -n 1 peak
 }

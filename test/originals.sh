@@ -2,6 +2,7 @@
 # Tries each way for -o to name a file that holds an original. The run is refused if it would
 # replace that file, and goes ahead if it only adds to a stream.
 set -eu
+. "$(dirname "$0")/helpers.sh"
 
 printf 'a  b' > page
 printf 'my <!-- only copy --> page' > original
@@ -14,18 +15,14 @@ ln -s /dev/stdout stream
 # It doesn't wait for the page first, as it would at a terminal.
 mkfifo silent
 for target in mine ./mine "$PWD/mine" twin link link_to_link; do
-  code=0
-  timeout 60 "$PROGRAM" -o "$target" <> silent 2> err || code=$?
-  [ $code = 2 ]
+  expect_exit 2 timeout 60 "$PROGRAM" -o "$target" <> silent
   grep -qF "$target" err
-  grep -q 'delete it first' err
+  expect_message 'delete it first'
   cmp original mine
 done
 
 # A file that's named is replaced, even if it's standard output too.
-code=0
-"$PROGRAM" page -o mine >> mine 2> err || code=$?
-[ $code = 2 ]
+expect_exit 2 "$PROGRAM" page -o mine >> mine
 cmp original mine
 
 for target in /dev/stdout /dev/fd/1 stream; do "$PROGRAM" page -q -o $target >> mine; done

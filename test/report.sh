@@ -2,6 +2,7 @@
 # Tries every way for standard output to reach a file, with every kind of place for that file. If
 # it's in the site, the run has to be refused and leave it as it was. Otherwise it has to work.
 set -eu
+. "$(dirname "$0")/helpers.sh"
 
 # Each of these runs the command that follows it, with its output added to `file`.
 named() { "$@" >> $file; }
@@ -13,17 +14,11 @@ by_removed_twin() { ln $file alias; { rm alias; "$@"; } >> alias; }
 measured() { "$PROGRAM" site; }
 written() { "$PROGRAM" site -o upload; }
 
-complain() {
-  echo "$run, $way_out to $file: $1"
-  failed=1
-}
-
 try_file() {
-  file=$1
+  file=$1 trying="$run, $way_out to $1"
   rm -rf alias upload
   echo keep > $file
-  code=0
-  $way_out $run 2> err || code=$?
+  expect_exit "$2" $way_out $run
 }
 
 mkdir -p site/pics/.cache site/.git/refs/.old
@@ -35,19 +30,15 @@ mkfifo site/.git/pipe
 mkdir -m 0 site/.locked
 trap 'rmdir site/.locked' EXIT
 
-failed=0
 for way_out in named by_link by_twin by_twin_in_place by_removed_twin; do
   for run in measured written; do
     for place in a.fan pics/b.gif .notes pics/.notes pics/.cache/c .git/HEAD .git/refs/.old/.d; do
-      try_file site/$place
-      [ $code = 2 ] || complain "exit code $code"
-      [ "$(cat $file)" = keep ] && [ ! -e upload ] || complain "something was written"
-      grep -q 'standard output is a file in the site' err || complain "the reason isn't given"
+      try_file site/$place 2
+      [ "$(cat $file)" = keep ] && [ ! -e upload ] || fail "something was written"
+      expect_message 'standard output is a file in the site'
     done
 
-    try_file outside
-    [ $code = 0 ] && grep -q '^total ' outside || complain "exit code $code: $(cat err)"
+    try_file outside 0
+    grep -q '^total ' outside || fail "there's no report"
   done
 done
-
-exit $failed

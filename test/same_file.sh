@@ -2,6 +2,7 @@
 # Tries every way for a file to come in with every way for the output to reach a file. If those are
 # one file, the run has to be refused and leave it as it was. If they're two, it has to work.
 set -eu
+. "$(dirname "$0")/helpers.sh"
 
 # A run that reads its own output would never end, so no file may grow past 100 blocks.
 ulimit -f 100
@@ -31,31 +32,23 @@ ln -s page page.link
 ln -s other other.link
 
 expect_run() {
-  target=$1 expected_code=$2
+  target=$1 trying="$way_in, $way_out to $1"
   rm -f page other
   cp original page
   : > other
   ln -f page page.twin
   ln -f other other.twin
-  code=0
-  $way_in $way_out 2> err || code=$?
-  [ $code = "$expected_code" ] || complain "exit code $code"
-  cmp -s original page || complain "the page has changed"
+  expect_exit "$2" $way_in $way_out
+  cmp -s original page || fail "the page has changed"
 }
 
-complain() {
-  echo "$way_in, $way_out to $target: $1"
-  failed=1
-}
-
-failed=0
 for way_in in named named_by_link named_by_twin named_as_stdin named_as_descriptor redirected \
     redirected_with_dash open_for_writing partly_read; do
   for way_out in saved saved_by_link saved_as_stdout appended appended_by_twin written_in_place; do
     expect_run page 2
-    grep -q 'is the page itself' err || complain "the reason isn't given"
+    expect_message 'is the page itself'
     expect_run other 0
-    cmp -s expected other || complain "the output is wrong"
+    cmp -s expected other || fail "the output is wrong"
   done
 done
 
@@ -71,5 +64,3 @@ done
   "$PROGRAM" -q "$top/page" > out 2> err
   cmp "$top/expected" out
 )
-
-exit $failed

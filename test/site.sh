@@ -1,6 +1,7 @@
 #!/bin/sh
 # Runs the built program on sites with real links, pipes, names and redirections.
 set -eu
+. "$(dirname "$0")/helpers.sh"
 
 # Everything that could show a change to a folder, hidden names included. A file's count of names is
 # left out, since that drops when its twin in the output is replaced.
@@ -10,19 +11,14 @@ state_of() {
   find "$1" -type f -exec cksum {} +
 }
 
-# Checks the exit code, and that the site is as it was. Standard output is left to the caller.
-expect_exit() {
-  expected_code=$1
-  shift
+# expect_site_kept CODE COMMAND...
+# As expect_exit, and the folder `site` has to stay as it was.
+expect_site_kept() {
   touch started
   before=$(state_of site)
-  code=0
-  "$PROGRAM" "$@" 2> err || code=$?
-  [ $code = "$expected_code" ] || fail "$*: exit code $code, not $expected_code: $(cat err)"
+  expect_exit "$@"
   [ "$(state_of site)" = "$before" ] || fail "$*: the site has changed"
 }
-
-fail() { echo "$1" >&2; exit 1; }
 
 mkdir -p site/pics site/.old
 printf 'a  <!-- mine --> b' > site/a.fan
@@ -33,8 +29,8 @@ ln -s site/new dangling
 
 for target in site site/ "$PWD/site" shortcut shortcut/new/newer pics pics/.. pics/../new \
     site/.old site/./new dangling dangling/new missing/../site site/new/../../upload . ..; do
-  expect_exit 2 site -o "$target"
-  expect_exit 2 shortcut -o "$target"
+  expect_site_kept 2 "$PROGRAM" site -o "$target"
+  expect_site_kept 2 "$PROGRAM" shortcut -o "$target"
 done
 [ ! -e upload ]
 [ ! -e missing ]
@@ -44,10 +40,10 @@ done
 mkdir upload
 ln -s upload out
 ln site/a.fan upload/a.fan
-expect_exit 2 shortcut -o out -q
-grep -q 'out/a.fan: this looks like an original' err
+expect_site_kept 2 "$PROGRAM" shortcut -o out -q
+expect_message 'out/a.fan: this looks like an original'
 printf 'a\tb' > site/a.fan
-expect_exit 0 shortcut -o out -q
+expect_site_kept 0 "$PROGRAM" shortcut -o out -q
 [ "$(cat upload/a.fan)" = 'a b' ]
 printf 'a  <!-- mine --> b' > site/a.fan
 cmp site/pics/b.gif upload/pics/b.gif
@@ -55,15 +51,15 @@ cmp site/pics/b.gif upload/pics/b.gif
 # The total is what's there to upload, whatever the names are.
 long_name=$(printf '%0251d' 0).fan
 for name in "$long_name" "$(printf 'two\nlines')" ' -x'; do printf 'c  d' > "site/$name"; done
-expect_exit 3 site -o upload -q --allowance 0 > report
+expect_site_kept 3 "$PROGRAM" site -o upload -q --allowance 0 > report
 [ "$(find upload -type f -exec cat {} + | wc -c)" -eq 26 ]
 echo 'too big: 26 of 0 bytes, 26 over' | cmp - report
 
 for folder in site upload; do
   for make in 'ln -s b.gif' mkfifo; do
     $make $folder/pics/odd
-    expect_exit 2 site -o upload
-    grep -q "$folder/pics/odd" err
+    expect_site_kept 2 "$PROGRAM" site -o upload
+    expect_message "$folder/pics/odd"
     rm $folder/pics/odd
   done
 done
@@ -71,26 +67,25 @@ done
 # The report never lands in the site.
 ln site/a.fan twin
 for file in site/a.fan twin shortcut/pics/b.gif site/.old/report; do
-  expect_exit 2 site >> $file
-  grep -q 'standard output is a file in the site' err
-  expect_exit 2 site -o upload 1<> $file
+  expect_site_kept 2 "$PROGRAM" site >> $file
+  expect_message 'standard output is a file in the site'
+  expect_site_kept 2 "$PROGRAM" site -o upload 1<> $file
 done
 
 echo keep > site/.notes
 ln site/.notes hidden_twin
-expect_exit 2 site >> hidden_twin
+expect_site_kept 2 "$PROGRAM" site >> hidden_twin
 
 # A file that no longer has a name is as good a place for it as any.
-{ rm report; expect_exit 0 site; } > report
+{ rm report; expect_site_kept 0 "$PROGRAM" site; } > report
 
 if [ -w /dev/full ]; then
-  expect_exit 2 site --allowance 1M > /dev/full
-  expect_exit 2 site -q --allowance 0 > /dev/full
+  expect_site_kept 2 "$PROGRAM" site --allowance 1M > /dev/full
+  expect_site_kept 2 "$PROGRAM" site -q --allowance 0 > /dev/full
 fi
 
 # Messages go wherever standard error is sent, even into the site.
 printf '<!x' > site/broken.fan
-code=0
-"$PROGRAM" site 2>> site/log || code=$?
-[ $code = 1 ]
+logged_in_site() { "$PROGRAM" site 2>> site/log; }
+expect_exit 1 logged_in_site
 grep -q '^shrink: broken.fan: line 1: ' site/log

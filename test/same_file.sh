@@ -4,6 +4,13 @@
 set -eu
 . "$(dirname "$0")/helpers.sh"
 
+# This page is long and ends in a mistake, so a run that began to write over it would ruin it.
+{ lines_of 100000 'two  words'; printf '<script>)'; } > draft
+cp draft mine
+expect_exit 2 "$PROGRAM" mine 1<> mine
+expect_message '^shrink: standard output is the page itself'
+cmp draft mine
+
 # A run that reads its own output would never end, so no file may grow past 100 blocks.
 ulimit -f 100
 
@@ -21,12 +28,13 @@ partly_read() { { read -r first_line; "$@"; } < page; }
 # Each of these runs the program, with its output going to the file `target`.
 saved() { "$PROGRAM" -o $target "$@"; }
 saved_by_link() { "$PROGRAM" -o $target.link "$@"; }
+saved_by_twin() { "$PROGRAM" -o $target.twin "$@"; }
 saved_as_stdout() { "$PROGRAM" -o /dev/stdout "$@" >> $target; }
 appended() { "$PROGRAM" "$@" >> $target; }
 appended_by_twin() { "$PROGRAM" "$@" >> $target.twin; }
 written_in_place() { "$PROGRAM" "$@" 1<> $target; }
 
-printf '\n<b>  a </b> <!-- my only copy -->\n' > original
+printf '\n<b>  a </b> <!-- my only copy -->\n' > contents
 printf '<b> a </b>' > expected
 ln -s page page.link
 ln -s other other.link
@@ -34,21 +42,25 @@ ln -s other other.link
 expect_run() {
   target=$1 trying="$way_in, $way_out to $1"
   rm -f page other
-  cp original page
+  cp contents page
   : > other
   ln -f page page.twin
   ln -f other other.twin
   expect_exit "$2" $way_in $way_out
-  cmp -s original page || fail "the page has changed"
+  cmp -s contents page || fail "the page has changed"
 }
 
 for way_in in named named_by_link named_by_twin named_as_stdin named_as_descriptor redirected \
     redirected_with_dash open_for_writing partly_read; do
-  for way_out in saved saved_by_link saved_as_stdout appended appended_by_twin written_in_place; do
+  for way_out in saved saved_by_link saved_by_twin saved_as_stdout appended appended_by_twin \
+      written_in_place; do
     expect_run page 2
     expect_message 'is the page itself'
     expect_run other 0
-    cmp -s expected other || fail "the output is wrong"
+
+    # A save replaces just the name that it's given.
+    if [ $way_out = saved_by_twin ]; then output=other.twin; else output=other; fi
+    cmp -s expected $output || fail "the output is wrong"
   done
 done
 

@@ -1,12 +1,11 @@
 #!/bin/sh
-# Runs the built program on real files and pipes.
+# Runs the built program on single pages, through real files and pipes.
 set -eu
 . "$(dirname "$0")/helpers.sh"
 
 # The text art here isn't UTF-8.
 printf '<pre> \333\000\r\n </pre>\n<script> a = 1 // b\n</script>\n' > page
 printf '<pre> \333\000\r\n </pre><script>a=1\n</script>' > expected
-cp page original
 
 cat page | expect_exit 0 "$PROGRAM" > out
 cmp expected out
@@ -41,24 +40,6 @@ if [ -w /dev/full ]; then
   expect_exit 2 "$PROGRAM" page > /dev/full
   echo 'shrink: "standard output": the disk is full' | cmp - err
 fi
-
-ln -s page link
-ln page twin
-expect_exit 2 "$PROGRAM" page -o link
-expect_exit 2 "$PROGRAM" page -o twin
-expect_exit 2 "$PROGRAM" -o page < page
-cmp original page
-
-# Standard output can be the page too, and a refused page mustn't be written over.
-{ lines_of 100000 'two  words'; printf '<script>)'; } > draft
-cp draft mine
-expect_exit 2 "$PROGRAM" mine 1<> mine
-grep -q '^shrink: standard output is the page itself' err
-cmp draft mine
-
-# Standard input is still the page when some of it has been read.
-{ read -r first_line; expect_exit 2 "$PROGRAM" -o page; } < page
-cmp original page
 
 expect_exit 2 "$PROGRAM" missing
 expect_exit 0 "$PROGRAM" --help > out

@@ -21,6 +21,23 @@ expect_exit() {
 # expect_message PATTERN
 expect_message() { grep -q -e "$1" err || fail "no message matches '$1': $(cat err)"; }
 
+# Prints all that could show a change to a folder, hidden names included. A file's count of names is
+# left out, since that changes with its twins elsewhere. A folder with no permissions isn't entered.
+state_of() {
+  find "$1" -perm 0 -prune -o -exec ls -lid {} + | awk '{ $3 = ""; print }'
+  find "$1" -perm 0 -prune -o -newer started -print
+  find "$1" -perm 0 -prune -o -type f -exec cksum {} +
+}
+
+# expect_site_kept CODE COMMAND...
+# As expect_exit, and the folder `site` has to stay as it was.
+expect_site_kept() {
+  touch started
+  before=$(state_of site)
+  expect_exit "$@"
+  [ "$(state_of site)" = "$before" ] || fail "$*: the site has changed"
+}
+
 # run_of COUNT BYTE
 run_of() { head -c "$1" /dev/zero | tr '\0' "$2"; }
 

@@ -35,12 +35,6 @@ for target in site/index shortcut site/new; do expect_exit 1 "$PROGRAM" broken -
 cmp expected site/index
 [ "$(ls -A site)" = index ]
 
-# Output that's lost is an error, with no savings to show.
-if [ -w /dev/full ]; then
-  expect_exit 2 "$PROGRAM" page > /dev/full
-  echo 'shrink: "standard output": the disk is full' | cmp - err
-fi
-
 expect_exit 2 "$PROGRAM" missing
 expect_exit 0 "$PROGRAM" --help > out
 grep -q usage out

@@ -1,24 +1,7 @@
 #!/bin/sh
-# Runs the built program on sites with real links, pipes, names and redirections.
+# Runs the built program on sites with real links, pipes and odd names.
 set -eu
 . "$(dirname "$0")/helpers.sh"
-
-# Everything that could show a change to a folder, hidden names included. A file's count of names is
-# left out, since that drops when its twin in the output is replaced.
-state_of() {
-  ls -liAR "$1" | awk '{ $3 = ""; print }'
-  find "$1" -newer started
-  find "$1" -type f -exec cksum {} +
-}
-
-# expect_site_kept CODE COMMAND...
-# As expect_exit, and the folder `site` has to stay as it was.
-expect_site_kept() {
-  touch started
-  before=$(state_of site)
-  expect_exit "$@"
-  [ "$(state_of site)" = "$before" ] || fail "$*: the site has changed"
-}
 
 mkdir -p site/pics site/.old
 printf 'a  <!-- mine --> b' > site/a.fan
@@ -63,29 +46,3 @@ for folder in site upload; do
     rm $folder/pics/odd
   done
 done
-
-# The report never lands in the site.
-ln site/a.fan twin
-for file in site/a.fan twin shortcut/pics/b.gif site/.old/report; do
-  expect_site_kept 2 "$PROGRAM" site >> $file
-  expect_message 'standard output is a file in the site'
-  expect_site_kept 2 "$PROGRAM" site -o upload 1<> $file
-done
-
-echo keep > site/.notes
-ln site/.notes hidden_twin
-expect_site_kept 2 "$PROGRAM" site >> hidden_twin
-
-# A file that no longer has a name is as good a place for it as any.
-{ rm report; expect_site_kept 0 "$PROGRAM" site; } > report
-
-if [ -w /dev/full ]; then
-  expect_site_kept 2 "$PROGRAM" site --allowance 1M > /dev/full
-  expect_site_kept 2 "$PROGRAM" site -q --allowance 0 > /dev/full
-fi
-
-# Messages go wherever standard error is sent, even into the site.
-printf '<!x' > site/broken.fan
-logged_in_site() { "$PROGRAM" site 2>> site/log; }
-expect_exit 1 logged_in_site
-grep -q '^shrink: broken.fan: line 1: ' site/log

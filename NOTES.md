@@ -34,4 +34,3 @@
 ### Changes during a run
 - A site's file counts as changed if that happens at any time between the listing of the site and the end of its measuring, or with `-o`, the file's last reading. A file that's added meanwhile is left out. Some of the output may have been replaced by then, even if the change was a mistake.
 - An original that comes to the output during a run is refused too, though some of a site's output may have been replaced by then.
-- If another program writes to the output folder meanwhile, so that it doesn't end up with just the measured files at their measured sizes, the run exits with 2.

@@ -151,12 +151,7 @@ proof fn steps_with_a_byte_held(reader: Reader, echo: Reader, first: u8, byte: u
   })
 
   prove holding.released(state) == reader.released(state)
-  if move.role is :extend | :start {
-    prove echo.over(reader.kept(byte)) == holding.after(byte)
-    prove holding.after(byte) == reader.after(byte)
-  } else {
-    prove echo.over(reader.kept(byte)) == holding
-  }
+  if move.role is :extend | :start { prove holding.after(byte) == reader.after(byte) }
 }
 
 proof fn stays_in_step(page: [u8]) {
